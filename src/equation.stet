@@ -1,0 +1,98 @@
+// Solves `c0*x0 + c1*x1 + … == target` in whole numbers, where each unknown has a bound.
+//
+// The search sorts the terms by size and cuts them into two groups. A group's sum is a multiple of
+// its common divisor, within a known range, which leaves only some ways to split the target between
+// the groups. The search takes the cut with the fewest splits, and tries each on both groups. In a
+// buffer whose axes nest, some cut has only one or two splits, however large the counts are.
+import ./divisors { Multiples, Progression, splits }
+
+// Stands for `coefficient * x`, where `0 <= x < count`.
+pub data Term { coefficient: Int, count: Int } where count >= 1
+
+// A solution has a value for each term's unknown, in the order of the terms.
+pub type Answer = solved(List<Int>) | no_solution | undecided
+
+// A term that can change the sum, and its position among the caller's terms.
+data Unknown { position: Size, coefficient: Int, count: Int } where coefficient != 0, count >= 2
+
+fn Unknown.sums(self) -> Multiples {
+  reach = @coefficient * (@count - 1)
+  Multiples { divisor: @coefficient.abs(), low: min(reach, 0), high: max(reach, 0) }
+}
+
+// A cut before the unknown `at`. The left group's share of the target is one of `splits`, times
+// `divisor`.
+data Cut { at: Size, divisor: Int, splits: Progression }
+
+// Returns the cut that leaves the fewest splits to try.
+fn best_cut(unknowns: [Unknown], target: Int) -> Cut {
+  require unknowns.size >= 2
+
+  // sums_from[i] describes the sums of unknowns[i..].
+  var sums_from = unknowns.map(unknown => unknown.sums())
+  for i in reverse 1..unknowns.size - 1 { sums_from[i] = sums_from[i].plus(sums_from[i + 1]) }
+
+  var left = unknowns[0].sums()
+  var best = Cut { at: 1, divisor: left.divisor, splits: splits(left, sums_from[1], target) }
+  for at in 2..unknowns.size {
+    if best.splits.count == 0 { break }
+    left = left.plus(unknowns[at - 1].sums())
+    cut = Cut { at, divisor: left.divisor, splits: splits(left, sums_from[at], target) }
+    if cut.splits.count < best.splits.count { best = cut }
+  }
+
+  best
+}
+
+type OutOfWork {}
+type Search { values: List<Int>, steps_left: Int }
+
+// Looks for values of `unknowns` that add up to `target`, and writes them into `values` if there
+// are some. That takes a step for each unknown, besides the steps that the two groups take.
+fn Search.find(edit self, unknowns: [Unknown], target: Int) -> Bool {
+  max_depth 1000  // This protects the stack. Only a search of over 1,000 unknowns can reach it.
+
+  if @steps_left < unknowns.size { fail OutOfWork {} }
+  @steps_left -= unknowns.size
+
+  if unknowns.is_empty() { return target == 0 }
+  if unknowns is [only] {
+    value = target / only.coefficient
+    if value * only.coefficient != target or not 0 <= value < only.count { return false }
+    @values[only.position] = value
+    return true
+  }
+
+  cut = best_cut(unknowns, target)
+  for position in 0..cut.splits.count {
+    share = cut.splits.at(position) * cut.divisor
+    if @find(unknowns[cut.at..], target - share) and @find(unknowns[..cut.at], share) {
+      return true
+    }
+  }
+
+  false
+}
+
+// Returns the terms that can change the sum, with the largest coefficients first.
+fn unknowns_of(terms: [Term]) -> List<Unknown> {
+  var unknowns = List<Unknown>()
+  for position, term in terms {
+    if term.coefficient != 0 and term.count >= 2 {
+      unknowns.push(Unknown { position, coefficient: term.coefficient, count: term.count })
+    }
+  }
+
+  unknowns.sort_by(unknown => -unknown.coefficient.abs())
+  unknowns
+}
+
+// Solves the equation in at most `work_limit` steps. The distance from the lowest sum of the terms
+// to the highest has to fit in an Int.
+pub fn solve(terms: [Term], target: Int, work_limit: Int) -> Answer {
+  var search = Search { values: List.filled(terms.size, 0), steps_left: work_limit }
+  if target == 0 { return :solved(search.values) }
+
+  is_solved = search.find(unknowns_of(terms), target) catch _ { return :undecided }
+  if is_solved { :solved(search.values) } else { :no_solution }
+}

@@ -1,0 +1,98 @@
+import random
+
+type Coefficient = Int where -40 <= it <= 40
+type Count = Int where 1 <= it <= 6
+type Target = Int where -200 <= it <= 200
+type Terms = List<(Coefficient, Count)> where it.size <= 7
+
+const plenty = 1_000_000
+
+fn terms_of(pairs: [(Int, Int)]) -> List<Term> {
+  pairs.map(((coefficient, count)) => Term { coefficient, count })
+}
+
+fn every_sum(terms: [Term]) -> Set<Int> {
+  var sums = Set.of([0])
+  for term in terms {
+    var longer = Set<Int>()
+    for sum in sums {
+      for value in 0..term.count { longer.add(sum + term.coefficient * value) }
+    }
+
+    sums = longer
+  }
+
+  sums
+}
+
+fn expect_solution(answer: Answer, terms: [Term], target: Int) {
+  :solved(values) = answer else panic("expected a solution, but got {answer}")
+  expect values.size == terms.size
+
+  var sum = 0
+  for i, term in terms {
+    expect 0 <= values[i] < term.count
+    sum += term.coefficient * values[i]
+  }
+
+  expect sum == target
+}
+
+fn expect_right(answer: Answer, terms: [Term], target: Int, sums: Set<Int>) {
+  if sums.has(target) {
+    expect_solution(answer, terms, target)
+  } else {
+    expect answer == :no_solution
+  }
+}
+
+test "it agrees with listing every sum" (pairs: Terms, target: Target) {
+  terms = pairs.map(((coefficient, count)) => Term { coefficient, count })
+  expect_right(solve(terms, target, plenty), terms, target, every_sum(terms))
+}
+
+test "a low work limit may leave it undecided, but never wrong" (
+  pairs: Terms,
+  target: Target,
+  work_limit: u8,
+) {
+  terms = pairs.map(((coefficient, count)) => Term { coefficient, count })
+  answer = solve(terms, target, work_limit)
+  if answer != :undecided { expect_right(answer, terms, target, every_sum(terms)) }
+}
+
+test "it agrees with listing every sum when the sums are sparse" {
+  var rng = random.new(1)
+  for _ in 0..60 {
+    terms = List.filled_by(5, _ => Term { coefficient: rng.below(2001) - 1000, count: 3 })
+    sums = every_sum(terms)
+    for target in -100..100 {
+      expect_right(solve(terms, target, plenty), terms, target, sums)
+    }
+  }
+}
+
+test "no terms add up to 0 and nothing else" {
+  expect solve([], 0, plenty) == :solved([])
+  expect solve([], 1, plenty) == :no_solution
+}
+
+test "the search stops at the work limit" {
+  // One step for each of two unknowns, and then one for each alone.
+  terms = terms_of([(7, 100), (3, 100)])
+  expect solve(terms, 10, 3) == :undecided
+  expect solve(terms, 10, 4) == :solved([1, 1])
+}
+
+test "nested axes take few steps, however large they are" {
+  // Every 7th and every 3rd of a billion rows of 4,096 bytes, and 2,048 bytes of each row.
+  terms = terms_of([(7 * 4096, 142_857_142), (1, 2048), (-3 * 4096, 333_333_333), (-1, 2048)])
+  expect solve(terms, 2048, 20) == :no_solution
+  expect_solution(solve(terms, 4096 + 2047, 20), terms, 4096 + 2047)
+}
+
+test "a search that's too deep for the stack is undecided" {
+  set_time_limit(120s)
+  terms = List.filled(1100, Term { coefficient: 1, count: 2 })
+  expect solve(terms, 1100, Int.max_value()) == :undecided
+}

@@ -1,0 +1,51 @@
+// A slow, plain model for the tests, which lists every byte of a view.
+import ./views { Dimension, View }
+
+type SmallStart = Int where 0 <= it <= 40
+type SmallCount = Int where 0 <= it <= 5
+type SmallStep = Int where -12 <= it <= 12
+type SmallShape = List<(SmallCount, SmallStep)> where it.size <= 3
+
+// Describes a view that's small enough to list, and close enough to the others to meet them.
+pub data SmallView { offset: SmallStart, shape: SmallShape }
+
+pub fn SmallView.view(self, name: Str = "v") -> View {
+  view_of(200 + @offset, @shape.map(((count, step)) => (Int(count), Int(step))), name)
+}
+
+// Makes a view from a count and a step for each dimension.
+pub fn view_of(start: Int, shape: [(Int, Int)], name: Str = "v") -> View {
+  dimensions =
+    List.filled_by(shape.size, d => Dimension { name: "d{d}", count: shape[d].0, step: shape[d].1 })
+  View(name, start, dimensions)
+}
+
+pub fn every_byte(view: View) -> Set<Int> {
+  var bytes = Set.of([Int(view.start)])
+  for dimension in view.dimensions {
+    var more = Set<Int>()
+    for byte in bytes {
+      for index in 0..dimension.count { more.add(byte + index * dimension.step) }
+    }
+
+    bytes = more
+  }
+
+  bytes
+}
+
+pub fn share_a_byte(first: View, second: View) -> Bool {
+  every_byte(first).has_any(every_byte(second))
+}
+
+pub fn expect_reaches(view: View, indexes: [Int], byte: Int) {
+  expect indexes.size == view.dimensions.size
+
+  var reached = i128(view.start)
+  for d, dimension in view.dimensions {
+    expect 0 <= indexes[d] < dimension.count
+    reached += i128(indexes[d]) * dimension.step
+  }
+
+  expect reached == byte
+}

@@ -1,0 +1,98 @@
+// Reads the input, which declares one view on each line:
+//
+//     view NAME start=BYTE DIMENSION=COUNT*STEP …  # a comment
+import ./views { Address, Count, Dimension, OutsideBuffer, Step, View, last_byte }
+
+pub type Input {
+  pub readonly views: List<View> = [],
+  view_ids: Map<Text, Size> = Map(),  // Each view's position in `views`, by its name.
+}
+
+pub data BadLine { number: Int, message: Text }
+
+// What's wrong with the line that's being read.
+type Problem { message: Text }
+
+fn problem(message: Str) -> Problem { Problem { message } }
+
+pub fn Input.find_view(self, name: Str) -> Size? { @view_ids.get(name) }
+
+// These have a meaning in the input or the output.
+const punctuation = ascii_set("=,[]*;")
+
+fn check_name(name: Str) {
+  if name.is_empty() { fail problem("a name is missing") }
+  if name.find_in(punctuation) is not none or name.chars.any(c => c.is_unsafe_to_print()) {
+    fail problem("'{name}' can't be a name: names have no control characters, nor any of =,[]*;")
+  }
+}
+
+fn parse_start(word: Str) -> Address {
+  digits = word.strip_prefix("start=") else fail problem("expected start=BYTE, but got '{word}'")
+  if digits.to_int() is some(number) and Address.of(number) is some(start) { return start }
+  fail problem("the start has to be a whole number from 0 to {last_byte}")
+}
+
+fn parse_count(digits: Str) -> Count {
+  if digits.to_int() is some(number) and Count.of(number) is some(count) { return count }
+  fail problem("the count '{digits}' has to be a whole number from 0 to {Int.max_value()}")
+}
+
+fn parse_step(digits: Str) -> Step {
+  if digits.to_int() is some(number) and Step.of(number) is some(step) { return step }
+  fail problem("the step '{digits}' has to be a whole number from -{last_byte} to {last_byte}")
+}
+
+fn parse_dimension(word: Str) -> Dimension {
+  if word.cut('=') is (name, some(value)) and value.cut('*') is (count, some(step)) {
+    check_name(name)
+    return Dimension { name, count: parse_count(count), step: parse_step(step) }
+  }
+
+  fail problem("expected DIMENSION=COUNT*STEP, but got '{word}'")
+}
+
+fn parse_view(words: [Str]) -> View {
+  [name, start, ..] = words else fail problem("expected view NAME start=BYTE")
+  check_name(name)
+  address = parse_start(start)
+
+  var dimensions = List<Dimension>(), names = Set<Text>()
+  for word in words[2..] {
+    dimension = parse_dimension(word)
+    if names.has(dimension.name) { fail problem("the dimension '{dimension.name}' is repeated") }
+    names.add(dimension.name)
+    dimensions.push(dimension)
+  }
+
+  View(name, address, dimensions) catch OutsideBuffer(side) {
+    fail problem(match side {
+      :below_first_byte => "the view '{name}' reaches below byte 0"
+      :above_last_byte => "the view '{name}' reaches above byte {last_byte}"
+    })
+  }
+}
+
+fn Input.add_view(edit self, take view: View) {
+  if @view_ids.has(view.name) { fail problem("there's already a view named '{view.name}'") }
+  @view_ids[view.name] = @views.size
+  @views.push(view)
+}
+
+fn Input.add_line(edit self, line: Str) {
+  (declaration, _comment) = line.cut('#')
+  words = declaration.words().list()
+  match words.first() else return {
+    "view" => @add_view(parse_view(words[1..]))
+    other => fail problem("expected 'view', but got '{other}'")
+  }
+}
+
+pub fn parse(text: Str) -> Input {
+  var input = Input {}
+  for index, line in text.lines() {
+    input.add_line(line) catch Problem { message } { fail BadLine { number: index + 1, message } }
+  }
+
+  input
+}

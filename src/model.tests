@@ -1,4 +1,5 @@
 // A slow, plain model for the tests, which lists every byte of a view.
+import ./jobs { Access, Job }
 import ./views { Dimension, View }
 
 type SmallStart = Int where 0 <= it <= 40
@@ -49,3 +50,29 @@ pub fn expect_reaches(view: View, indexes: [Int], byte: Int) {
 
   expect reached == byte
 }
+
+type SmallViews = List<SmallView> where 1 <= it.size <= 5
+type SmallJob = List<(u8, Bool)> where it.size <= 3
+type SmallJobs = List<SmallJob> where it.size <= 8
+
+// Describes a few views, and a few jobs that use them.
+pub data SmallWorld { small_views: SmallViews, small_jobs: SmallJobs }
+
+pub fn SmallWorld.views(self) -> List<View> {
+  List.filled_by(@small_views.size, id => @small_views[id].view("v{id}"))
+}
+
+pub fn SmallWorld.jobs(self) -> List<Job> {
+  List.filled_by(@small_jobs.size, id => Job {
+    name: "j{id}",
+    accesses: @small_jobs[id].map(((pick, is_write)) => Access {
+      view: Int(pick) % @small_views.size,
+      writes: is_write,
+    }),
+  })
+}
+
+pub fn reads(view: Size) -> Access { Access { view, writes: false } }
+pub fn writes(view: Size) -> Access { Access { view, writes: true } }
+
+pub fn job_of(accesses: [Access]) -> Job { Job { name: "j", accesses } }

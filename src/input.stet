@@ -1,10 +1,14 @@
-// Reads the input, which declares one view on each line:
+// Reads the input, which declares one view or one job on each line:
 //
 //     view NAME start=BYTE DIMENSION=COUNT*STEP …  # a comment
+//     job NAME reads=VIEW,… writes=VIEW,…
+import ./jobs { Access, Job }
 import ./views { Address, Count, Dimension, OutsideBuffer, Step, View, last_byte }
 
 pub type Input {
   pub readonly views: List<View> = [],
+  pub readonly jobs: List<Job> = [],
+  job_names: Set<Text> = Set(),
   view_ids: Map<Text, Size> = Map(),  // Each view's position in `views`, by its name.
 }
 
@@ -79,12 +83,48 @@ fn Input.add_view(edit self, take view: View) {
   @views.push(view)
 }
 
+// Reads a word such as `reads=raw,gains`.
+fn Input.parse_accesses(self, word: Str) -> List<Access> {
+  (verb, some(names)) = word.cut('=') else fail not_an_access(word)
+  if verb is not "reads" | "writes" { fail not_an_access(word) }
+
+  var accesses = List<Access>()
+  for name in names.split(',') {
+    check_name(name)
+    view = @find_view(name) else fail problem("there's no view named '{name}' above this line")
+    accesses.push(Access { view, writes: verb == "writes" })
+  }
+
+  accesses
+}
+
+fn not_an_access(word: Str) -> Problem {
+  problem("expected reads=VIEW,... or writes=VIEW,..., but got '{word}'")
+}
+
+fn Input.parse_job(self, words: [Str]) -> Job {
+  name = words.first() else fail problem("expected job NAME")
+  check_name(name)
+
+  var accesses = List<Access>()
+  for word in words[1..] { accesses.append(@parse_accesses(word)) }
+
+  Job { name, accesses }
+}
+
+fn Input.add_job(edit self, take job: Job) {
+  if @job_names.has(job.name) { fail problem("there's already a job named '{job.name}'") }
+  @job_names.add(job.name)
+  @jobs.push(job)
+}
+
 fn Input.add_line(edit self, line: Str) {
   (declaration, _comment) = line.cut('#')
   words = declaration.words().list()
   match words.first() else return {
     "view" => @add_view(parse_view(words[1..]))
-    other => fail problem("expected 'view', but got '{other}'")
+    "job" => @add_job(@parse_job(words[1..]))
+    other => fail problem("expected 'view' or 'job', but got '{other}'")
   }
 }
 

@@ -1,3 +1,5 @@
+import ./model { reads, writes }
+
 fn error_in(text: Str) -> Text {
   _ = parse(text) catch e { return "{e.number}: {e.message}" }
   "no error"
@@ -26,7 +28,7 @@ test "a malformed view is refused, with its line" {
   expect error_in("view a start=0\nview a start=1") == "2: there's already a view named 'a'"
   expect error_in("view a,b start=0").starts_with("1: 'a,b' can't be a name")
   expect error_in("view a\u{1b} start=0").starts_with("1: 'a\u{1b}' can't be a name")
-  expect error_in("slice a") == "1: expected 'view', but got 'slice'"
+  expect error_in("slice a") == "1: expected 'view' or 'job', but got 'slice'"
 }
 
 test "numbers that are out of range are refused" {
@@ -42,4 +44,25 @@ test "a view that leaves the buffer is refused" {
   expect error_in("view a start=7 t=2*-8") == "1: the view 'a' reaches below byte 0"
   expect error_in("view a start=1 t=2*4611686018427387903")
     == "1: the view 'a' reaches above byte 4611686018427387903"
+}
+
+const two_views = "view a start=0\nview b start=1\n"
+
+test "jobs are read in order, with all that they read and write" {
+  expect parse(two_views + "job x writes=b reads=a,b writes=a\njob a").jobs == [
+    Job { name: "x", accesses: [writes(1), reads(0), reads(1), writes(0)] },
+    Job { name: "a", accesses: [] },
+  ]
+}
+
+test "a malformed job is refused, with its line" {
+  expect error_in("job") == "1: expected job NAME"
+  expect error_in("job x\njob x") == "2: there's already a job named 'x'"
+  expect error_in("job x reads=a\n" + two_views) == "1: there's no view named 'a' above this line"
+  expect error_in(two_views + "job x reads=a, b") == "3: a name is missing"
+  expect error_in(two_views + "job writes=a").starts_with("3: 'writes=a' can't be a name")
+
+  word = each("write=a", "writes", "a")
+  expect error_in(two_views + "job x {word}")
+    == "3: expected reads=VIEW,... or writes=VIEW,..., but got '{word}'"
 }

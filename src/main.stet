@@ -3,19 +3,21 @@ import cli
 import io
 import system
 import ./input { BadLine, Input }
+import ./plans
 import ./report
 import ./views
 
-// Finds the bytes that strided views of one buffer share. FILE, or - for standard input, has lines
-// such as this one, where each dimension has COUNT*STEP:
-//
+// Finds the bytes that strided views of one buffer share, and groups jobs that can run together.
+// FILE, or - for standard input, has lines like these, where each dimension is NAME=COUNT*STEP:
 //     view odd start=8 time=100*1024 antenna=64*16 byte=8*1
+//     job flag reads=even,odd writes=odd
 data Options {
   work_limit: WorkLimit = 100_000,  // give up on a pair of views after N steps
   command: Command,
 }
 
 type Command =
+  | plan(file: cli.FileOrDash)  // print the jobs' clashes, and then their batches
   | compare(file: cli.FileOrDash, views: ViewNames)  // compare the named views, or all, in pairs
 
 type WorkLimit = Int where it >= 0
@@ -32,6 +34,11 @@ fn read_input(file: cli.FileOrDash) -> Input {
   input.parse(text) catch BadLine { number, message } {
     fail Refusal { message: "line {number}: {message}" }
   }
+}
+
+fn run_plan(given: Input, work_limit: Int) {
+  plan = plans.make_plan(given.views, given.jobs, work_limit)
+  io.with_stdout(print => report.print_plan(given.views, given.jobs, plan, print))
 }
 
 // Prints a line for each pair of views, and returns whether they're all apart.
@@ -59,12 +66,13 @@ fn run_compare(given: Input, names: [Text], work_limit: Int) -> Bool {
 
 fn run(options: Options) -> u8 {
   match options.command {
-    :compare(file, names) => if run_compare(read_input(file), names, options.work_limit) {
-      0
-    } else {
-      1
+    :plan(file) => run_plan(read_input(file), options.work_limit)
+    :compare(file, names) => {
+      if not run_compare(read_input(file), names, options.work_limit) { return 1 }
     }
   }
+
+  0
 }
 
 fn main() -> u8 {

@@ -43,6 +43,66 @@ test "compare treats an undecided pair as clashing" with scenarios {
   })
 }
 
+const jobs = """
+
+  job fill_odd  writes=odd
+  job fill_even writes=even
+  job flag      reads=third writes=third
+  job sum       reads=even
+  job idle
+  """
+
+test "plan prints the clashes, and then the batches" with scenarios {
+  stdout = """
+    clash at byte 0: even[time=0, antenna=0, byte=0] and even[time=0, antenna=0, byte=0]
+    clash at byte 24: odd[time=0, antenna=1, byte=0] and third[time=0, byte=0]
+
+    batch 1
+      fill_odd
+      fill_even
+      idle
+    batch 2
+      flag (reads third after fill_odd writes odd)
+      sum (reads even after fill_even writes even)
+
+    """
+  with_tool(() => {
+    expect run_command("plan -", input: antennas + jobs) == CommandResult { stdout }
+  })
+}
+
+test "plan keeps jobs in order across an undecided pair" with scenarios {
+  input = antennas + "\njob a reads=odd\njob b writes=even"
+  undecided = """
+    undecided: even and odd are treated as clashing
+
+    batch 1
+      a
+    batch 2
+      b (writes even after a reads odd)
+
+    """
+  with_tool(() => {
+    expect run_command("plan -", input) == CommandResult { stdout: "batch 1\n  a\n  b\n" }
+    expect run_command("plan - --work-limit 0", input) == CommandResult { stdout: undecided }
+  })
+}
+
+test "plan prints nothing if there are no jobs" with scenarios {
+  with_tool(() => { expect run_command("plan antennas") == CommandResult {} })
+}
+
+// Changes one byte of a valid input, or cuts the input short there.
+test "damaged input is planned or refused" (position: u16, new_byte: u8?) with scenarios {
+  var input = concat([antennas, jobs])
+  at = Int(position) % input.size
+  if new_byte is some(byte) { input[at] = byte } else { input.truncate(at) }
+  with_tool(() => {
+    expect run_command("plan -", input) is CommandResult { exit_code: 0, stderr: "", .. }
+      | CommandResult { exit_code: 2, stdout: "", .. }
+  })
+}
+
 test "bad input is refused before anything is printed" with scenarios {
   with_tool(() => {
     expect run_command("compare x") == refused("\"x\": no such file or folder")

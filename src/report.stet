@@ -1,4 +1,7 @@
 // Words the results.
+import ./batches { Wait }
+import ./jobs { Access, Job }
+import ./plans { Plan }
 import ./views { Verdict, View }
 
 // Names one byte of a view, as in `raw[time=3, antenna=0]`.
@@ -13,5 +16,33 @@ pub fn verdict_line(first: View, second: View, verdict: Verdict) -> Text {
     :undecided => "undecided: {first.name} and {second.name} are treated as clashing\n"
     :clash(found) => "clash at byte {found.byte}: "
       + "{indexed(first, found.first)} and {indexed(second, found.second)}\n"
+  }
+}
+
+fn access_text(views: [View], access: Access) -> Text {
+  "{if access.writes { "writes" } else { "reads" }} {views[access.view].name}"
+}
+
+fn job_line(views: [View], jobs: [Job], id: Size, wait: Wait?) -> Text {
+  Wait { job, theirs, own } = wait else return "  {jobs[id].name}\n"
+  cause = "{jobs[job].name} {access_text(views, theirs)}"
+  "  {jobs[id].name} ({access_text(views, own)} after {cause})\n"
+}
+
+// Prints the clashes, and then each batch with its jobs in their original order.
+pub fn print_plan<E>(views: [View], jobs: [Job], plan: Plan, print: fn([u8]) fails E) {
+  for clash in plan.clashes {
+    print(verdict_line(views[clash.first], views[clash.second], clash.verdict))
+  }
+
+  if not plan.clashes.is_empty() { print("\n") }
+
+  by_batch = List.filled_by(jobs.size, id => id).sorted_by(id => plan.placements[id].batch)
+  var batch = 0
+  for id in by_batch {
+    placement = plan.placements[id]
+    if placement.batch != batch { print("batch {placement.batch}\n") }
+    batch = placement.batch
+    print(job_line(views, jobs, id, placement.wait))
   }
 }

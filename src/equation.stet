@@ -44,6 +44,16 @@ fn best_cut(unknowns: [Unknown], target: Int) -> Cut {
   best
 }
 
+// Chooses the order in which to try `count` splits: the first, and then from the middle around.
+// The first tends to give indexes that are easy to read. But a group has few ways to make a sum
+// near the end of its range, so if that fails, the middle is far likelier to succeed than the next.
+fn position_for(turn: Int, count: Int) -> Int {
+  if turn == 0 { return 0 }
+
+  half = count / 2
+  if turn < count - half { turn + half } else { count - turn }
+}
+
 type OutOfWork {}
 type Search { values: List<Int>, steps_left: Int }
 
@@ -64,8 +74,8 @@ fn Search.find(edit self, unknowns: [Unknown], target: Int) -> Bool {
   }
 
   cut = best_cut(unknowns, target)
-  for position in 0..cut.splits.count {
-    share = cut.splits.at(position) * cut.divisor
+  for turn in 0..cut.splits.count {
+    share = cut.splits.at(position_for(turn, cut.splits.count)) * cut.divisor
     if @find(unknowns[cut.at..], target - share) and @find(unknowns[..cut.at], share) {
       return true
     }

@@ -96,3 +96,9 @@ test "a search that's too deep for the stack is undecided" {
   terms = List.filled(1100, Term { coefficient: 1, count: 2 })
   expect solve(terms, 1100, Int.max_value()) == :undecided
 }
+
+test "every split is tried once" {
+  count = each(0..10)
+  expect List.filled_by(count, turn => position_for(turn, count)).sorted()
+    == List.filled_by(count, position => Int(position))
+}

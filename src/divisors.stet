@@ -1,12 +1,25 @@
 // Solves equations in two whole numbers directly, by their common divisor.
+part proofs/divisors
 
 pub type Positive = Int where it >= 1
 
 // Describes a set of numbers loosely: each is a multiple of `divisor` from `low` to `high`.
 pub data Multiples { divisor: Positive, low: Int, high: Int }
 
+pub spec fn Multiples.has(self, number: Int) -> Bool {
+  @low <= number <= @high and number % @divisor == 0
+}
+
 // Describes the sums of one number from each set.
 pub fn Multiples.plus(self, other: Multiples) -> Multiples {
+  claim every a: Int, b: Int {
+    if @has(a) and other.has(b) { result.has(a + b) }
+  } by {
+    divides_through(result.divisor, @divisor, a)
+    divides_through(result.divisor, other.divisor, b)
+    divides_sum(result.divisor, a, b)
+  }
+
   Multiples {
     divisor: @divisor.gcd(other.divisor),
     low: @low + other.low,
@@ -21,35 +34,84 @@ const no_numbers = Progression { first: 0, gap: 1, count: 0 }
 
 pub fn Progression.at(self, position: Int) -> Int { @first + @gap * position }
 
+pub spec fn Progression.position_of(self, number: Int) -> Int { (number - @first) / @gap }
+
+pub spec fn Progression.has(self, number: Int) -> Bool {
+  0 <= @position_of(number) < @count and number == @first + @gap * @position_of(number)
+}
+
 // Returns the greatest common divisor of `a` and `b`, and a factor for which `a * factor` is that
 // divisor, modulo `b`. This is the extended Euclidean algorithm.
 fn divisor_and_factor(a: Positive, b: Positive) -> (Positive, Int) {
+  claim a % result.0 == 0 and b % result.0 == 0
+  claim (a * result.1 - result.0) % b == 0
+
   var divisor: Int = a, factor = 1, next: Int = b, next_factor = 0
+
+  // For the proof: each of the pairs (a, b) and (divisor, next) can be made from the other.
+  spec var of_b = (0, 1), to_a = (1, 0), to_b = (0, 1)
   while next > 0 {
+    invariant divisor >= 1 and next >= 0
+    invariant divisor == a * factor + b * of_b.0 and next == a * next_factor + b * of_b.1
+    invariant a == to_a.0 * divisor + to_a.1 * next and b == to_b.0 * divisor + to_b.1 * next
+
     times = divisor / next
+    spec of_b = (of_b.1, of_b.0 - times * of_b.1)
+    spec to_a = (to_a.0 * times + to_a.1, to_a.0)
+    spec to_b = (to_b.0 * times + to_b.1, to_b.0)
     (divisor, next) = (next, divisor - times * next)
     (factor, next_factor) = (next_factor, factor - times * next_factor)
   }
 
+  proof multiple_divides(divisor, to_a.0)
+  proof multiple_divides(divisor, to_b.0)
+  proof multiple_divides(b, -of_b.0)
   (divisor, factor)
 }
 
 // Finds the ways to split `target` into a number of `left` and a number of `right`. Each is given
 // as the `n` for which the left share is `n * left.divisor`.
 pub fn splits(left: Multiples, right: Multiples, target: Int) -> Progression {
+  // No split is missed.
+  claim every share: Int {
+    if left.has(share) and right.has(target - share) { result.has(share / left.divisor) }
+  }
+
   if target < left.low + right.low or target > left.high + right.high { return no_numbers }
 
   least = max(left.low, target - right.high).ceil_div(left.divisor)
   most = min(left.high, target - right.low).floor_div(left.divisor)
+  prove every share: Int {
+    if left.has(share) and right.has(target - share) { least <= share / left.divisor <= most }
+  }
+
   if least > most { return no_numbers }
 
   (divisor, factor) = divisor_and_factor(left.divisor, right.divisor)
+  prove every share: Int {
+    if left.has(share) and right.has(target - share) {
+      target % divisor == 0
+        and (share / left.divisor - factor * (target / divisor)) % (right.divisor / divisor) == 0
+    }
+  } by {
+    solves_congruence(left.divisor, right.divisor, divisor, factor, share, target)
+  }
+
   if target % divisor != 0 { return no_numbers }
 
   // What's left is a multiple of `right.divisor` just when `n` is `solution`, modulo `gap`.
   gap = right.divisor / divisor
   solution = i128(factor) * (target / divisor)
   skipped = Int((solution - least).floor_mod(gap))
+  prove every share: Int {
+    if left.has(share) and right.has(target - share) {
+      share / left.divisor >= least + skipped
+        and (share / left.divisor - least - skipped) % gap == 0
+    }
+  } by {
+    follows_first(share / left.divisor, solution, least, skipped, gap)
+  }
+
   if skipped > most - least { return no_numbers }
 
   Progression { first: least + skipped, gap, count: (most - least - skipped) / gap + 1 }

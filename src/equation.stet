@@ -6,16 +6,30 @@
 // buffer whose axes nest, some cut has only one or two splits, however large the counts are.
 import ./divisors { Multiples, Progression, splits }
 
+part proofs/equation
+
 // Stands for `coefficient * x`, where `0 <= x < count`.
 pub data Term { coefficient: Int, count: Int } where count >= 1
 
 // A solution has a value for each term's unknown, in the order of the terms.
 pub type Answer = solved(List<Int>) | no_solution | undecided
 
+pub spec fn sum_of(terms: [Term], values: [Int]) -> Int {
+  range_list(0, terms.size).sum(i => terms[i].coefficient * (values.get(i) else 0))
+}
+
+pub spec fn is_solution(terms: [Term], values: [Int], target: Int) -> Bool {
+  values.size == terms.size
+    and every i in 0..terms.size { 0 <= values[i] < terms[i].count }
+    and sum_of(terms, values) == target
+}
+
 // A term that can change the sum, and its position among the caller's terms.
 data Unknown { position: Size, coefficient: Int, count: Int } where coefficient != 0, count >= 2
 
 fn Unknown.sums(self) -> Multiples {
+  claim describes(result, [self]) by { describes_one(result, self) }
+
   reach = @coefficient * (@count - 1)
   Multiples { divisor: @coefficient.abs(), low: min(reach, 0), high: max(reach, 0) }
 }
@@ -27,17 +41,33 @@ data Cut { at: Size, divisor: Int, splits: Progression }
 // Returns the cut that leaves the fewest splits to try.
 fn best_cut(unknowns: [Unknown], target: Int) -> Cut {
   require unknowns.size >= 2
+  claim misses_nothing(result, unknowns, target)
 
   // sums_from[i] describes the sums of unknowns[i..].
   var sums_from = unknowns.map(unknown => unknown.sums())
-  for i in reverse 1..unknowns.size - 1 { sums_from[i] = sums_from[i].plus(sums_from[i + 1]) }
+  for i in reverse 1..unknowns.size - 1 {
+    invariant sums_from.size == unknowns.size
+    invariant every j in i..unknowns.size { describes(sums_from[j], unknowns[j..]) }
+    invariant every j in 0..i { describes(sums_from[j], [unknowns[j]]) }
+
+    proof describes_both(sums_from[i], [unknowns[i]], sums_from[i + 1], unknowns[i + 1..])
+    prove [unknowns[i]] + unknowns[i + 1..] == unknowns[i..]
+    sums_from[i] = sums_from[i].plus(sums_from[i + 1])
+  }
 
   var left = unknowns[0].sums()
   var best = Cut { at: 1, divisor: left.divisor, splits: splits(left, sums_from[1], target) }
+  prove unknowns[..1] == [unknowns[0]]
+  proof cut_misses_nothing(best, unknowns, left, sums_from[1], target)
   for at in 2..unknowns.size {
+    invariant describes(left, unknowns[..at - 1]) and misses_nothing(best, unknowns, target)
+
     if best.splits.count == 0 { break }
+    proof describes_both(left, unknowns[..at - 1], unknowns[at - 1].sums(), [unknowns[at - 1]])
+    prove unknowns[..at - 1] + [unknowns[at - 1]] == unknowns[..at]
     left = left.plus(unknowns[at - 1].sums())
     cut = Cut { at, divisor: left.divisor, splits: splits(left, sums_from[at], target) }
+    proof cut_misses_nothing(cut, unknowns, left, sums_from[at], target)
     if cut.splits.count < best.splits.count { best = cut }
   }
 
@@ -61,6 +91,7 @@ type Search { values: List<Int>, steps_left: Int }
 // are some. That takes a step for each unknown, besides the steps that the two groups take.
 fn Search.find(edit self, unknowns: [Unknown], target: Int) -> Bool {
   max_depth 1000  // This protects the stack. Only a search of over 1,000 unknowns can reach it.
+  claim if succeeds and not result { never_adds_up(unknowns, target) }
 
   if @steps_left < unknowns.size { fail OutOfWork {} }
   @steps_left -= unknowns.size
@@ -68,6 +99,7 @@ fn Search.find(edit self, unknowns: [Unknown], target: Int) -> Bool {
   if unknowns.is_empty() { return target == 0 }
   if unknowns is [only] {
     value = target / only.coefficient
+    proof only_value(only, target)
     if value * only.coefficient != target or not 0 <= value < only.count { return false }
     @values[only.position] = value
     return true
@@ -75,19 +107,42 @@ fn Search.find(edit self, unknowns: [Unknown], target: Int) -> Bool {
 
   cut = best_cut(unknowns, target)
   for turn in 0..cut.splits.count {
+    invariant every done in 0..turn {
+      is_ruled_out(cut, position_for(done, cut.splits.count), unknowns, target)
+    }
+
     share = cut.splits.at(position_for(turn, cut.splits.count)) * cut.divisor
     if @find(unknowns[cut.at..], target - share) and @find(unknowns[..cut.at], share) {
       return true
     }
   }
 
+  proof all_ruled_out(cut, unknowns, target)
   false
 }
 
 // Returns the terms that can change the sum, with the largest coefficients first.
 fn unknowns_of(terms: [Term]) -> List<Unknown> {
+  claim every values: List<Int>, target: Int {
+    if is_solution(terms, values, target) {
+      fits(result, values) and total(result, values) == target
+    }
+  }
+
   var unknowns = List<Unknown>()
   for position, term in terms {
+    invariant every unknown in unknowns {
+      unknown.position < terms.size and unknown.count == terms[unknown.position].count
+    }
+
+    invariant every values: List<Int> {
+      if values.size == terms.size
+          and every i in 0..terms.size { 0 <= values[i] < terms[i].count } {
+        total(unknowns, values)
+          == range_list(0, position).sum(i => terms[i].coefficient * (values.get(i) else 0))
+      }
+    }
+
     if term.coefficient != 0 and term.count >= 2 {
       unknowns.push(Unknown { position, coefficient: term.coefficient, count: term.count })
     }
@@ -100,6 +155,10 @@ fn unknowns_of(terms: [Term]) -> List<Unknown> {
 // Solves the equation in at most `work_limit` steps. The distance from the lowest sum of the terms
 // to the highest has to fit in an Int.
 pub fn solve(terms: [Term], target: Int, work_limit: Int) -> Answer {
+  claim if result is :no_solution {
+    every values: List<Int> { not is_solution(terms, values, target) }
+  }
+
   var search = Search { values: List.filled(terms.size, 0), steps_left: work_limit }
   if target == 0 { return :solved(search.values) }
 

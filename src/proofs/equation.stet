@@ -1,0 +1,159 @@
+// Why the search misses no solution. Here `values` is any choice of values, by position.
+part of equation
+
+spec fn Unknown.value_in(self, values: [Int]) -> Int { values.get(@position) else 0 }
+
+spec fn fits(unknowns: [Unknown], values: [Int]) -> Bool {
+  every unknown in unknowns { 0 <= unknown.value_in(values) < unknown.count }
+}
+
+spec fn total(unknowns: [Unknown], values: [Int]) -> Int {
+  unknowns.sum(unknown => unknown.coefficient * unknown.value_in(values))
+}
+
+spec fn never_adds_up(unknowns: [Unknown], target: Int) -> Bool {
+  every values: List<Int> {
+    if fits(unknowns, values) { total(unknowns, values) != target }
+  }
+}
+
+// `sums` has every sum that the unknowns can make.
+spec fn describes(sums: Multiples, unknowns: [Unknown]) -> Bool {
+  every values: List<Int> {
+    if fits(unknowns, values) { sums.has(total(unknowns, values)) }
+  }
+}
+
+// Every solution splits the target in one of the cut's ways.
+spec fn misses_nothing(cut: Cut, unknowns: [Unknown], target: Int) -> Bool {
+  0 < cut.at < unknowns.size and cut.divisor > 0 and every values: List<Int> {
+    if fits(unknowns, values) and total(unknowns, values) == target {
+      total(unknowns[..cut.at], values) % cut.divisor == 0
+        and cut.splits.has(total(unknowns[..cut.at], values) / cut.divisor)
+    }
+  }
+}
+
+// One of the groups can't make its share of the split at `position`.
+spec fn is_ruled_out(cut: Cut, position: Int, unknowns: [Unknown], target: Int) -> Bool {
+  share = (cut.splits.first + cut.splits.gap * position) * cut.divisor
+  cut.at <= unknowns.size
+    and (never_adds_up(unknowns[..cut.at], share)
+      or never_adds_up(unknowns[cut.at..], target - share))
+}
+
+proof fn adds_in_parts(unknowns: [Unknown], at: Int, values: [Int]) {
+  require 0 <= at <= unknowns.size, fits(unknowns, values)
+  claim fits(unknowns[..at], values) and fits(unknowns[at..], values)
+  claim total(unknowns, values) == total(unknowns[..at], values) + total(unknowns[at..], values)
+}
+
+proof fn describes_one(sums: Multiples, unknown: Unknown) {
+  require sums.divisor == max(unknown.coefficient, -unknown.coefficient)
+  require sums.low == min(unknown.coefficient * (unknown.count - 1), 0)
+  require sums.high == max(unknown.coefficient * (unknown.count - 1), 0)
+  claim describes(sums, [unknown])
+
+  prove every values: List<Int> {
+    if fits([unknown], values) { sums.has(total([unknown], values)) }
+  } by {
+    prove total([unknown], values) == unknown.coefficient * unknown.value_in(values)
+    divisors.multiple_divides(sums.divisor, unknown.value_in(values))
+    divisors.multiple_divides(sums.divisor, -unknown.value_in(values))
+  }
+}
+
+proof fn describes_both(
+  left_sums: Multiples,
+  left: [Unknown],
+  right_sums: Multiples,
+  right: [Unknown],
+) {
+  require describes(left_sums, left), describes(right_sums, right)
+  claim if left_sums.plus(right_sums) returns sums { describes(sums, left + right) }
+
+  if left_sums.plus(right_sums) returns sums {
+    prove every values: List<Int> {
+      if fits(left + right, values) { sums.has(total(left + right, values)) }
+    } by {
+      prove fits(left, values) and fits(right, values)
+      prove left_sums.has(total(left, values)) and right_sums.has(total(right, values))
+      prove total(left + right, values) == total(left, values) + total(right, values)
+    }
+  }
+}
+
+proof fn cut_misses_nothing(
+  cut: Cut,
+  unknowns: [Unknown],
+  left: Multiples,
+  right: Multiples,
+  target: Int,
+) {
+  require 0 < cut.at < unknowns.size, cut.divisor == left.divisor
+  require describes(left, unknowns[..cut.at]), describes(right, unknowns[cut.at..])
+  require every share: Int {
+    if left.has(share) and right.has(target - share) { cut.splits.has(share / left.divisor) }
+  }
+
+  claim misses_nothing(cut, unknowns, target)
+
+  prove every values: List<Int> {
+    if fits(unknowns, values) and total(unknowns, values) == target {
+      total(unknowns[..cut.at], values) % cut.divisor == 0
+        and cut.splits.has(total(unknowns[..cut.at], values) / cut.divisor)
+    }
+  } by {
+    adds_in_parts(unknowns, cut.at, values)
+    prove left.has(total(unknowns[..cut.at], values))
+    prove right.has(target - total(unknowns[..cut.at], values))
+  }
+}
+
+proof fn only_value(unknown: Unknown, target: Int) {
+  claim if (target / unknown.coefficient) * unknown.coefficient != target
+      or not 0 <= target / unknown.coefficient < unknown.count {
+    never_adds_up([unknown], target)
+  }
+
+  prove every values: List<Int> {
+    if total([unknown], values) == target {
+      unknown.value_in(values) == target / unknown.coefficient
+        and unknown.value_in(values) * unknown.coefficient == target
+    }
+  } by {
+    divisors.multiple_divides(unknown.coefficient, unknown.value_in(values))
+  }
+}
+
+proof fn all_ruled_out(cut: Cut, unknowns: [Unknown], target: Int) {
+  require misses_nothing(cut, unknowns, target)
+  require every turn in 0..cut.splits.count {
+    is_ruled_out(cut, position_for(turn, cut.splits.count), unknowns, target)
+  }
+
+  claim never_adds_up(unknowns, target)
+
+  prove every values: List<Int> {
+    if fits(unknowns, values) { total(unknowns, values) != target }
+  } by {
+    adds_in_parts(unknowns, cut.at, values)
+    if total(unknowns, values) == target {
+      share = total(unknowns[..cut.at], values)
+      position = cut.splits.position_of(share / cut.divisor)
+      count = cut.splits.count
+      prove 0 <= position < count
+      turn = if position == 0 {
+        0
+      } else if position > count / 2 {
+        position - count / 2
+      } else {
+        count - position
+      }
+
+      prove position_for(turn, count) == position
+      prove is_ruled_out(cut, position, unknowns, target)
+      prove share == (cut.splits.first + cut.splits.gap * position) * cut.divisor
+    }
+  }
+}

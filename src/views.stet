@@ -1,6 +1,8 @@
 // Strided views of the buffer, and whether two of them share a byte.
 import ./equation { Term }
 
+part proofs/views
+
 // With this limit, the lengths of any two views add up to a number that fits in an Int.
 pub const last_byte = (1 << 62) - 1
 
@@ -10,8 +12,26 @@ pub type Step = Int where -last_byte <= it <= last_byte
 
 pub data Dimension { name: Text, count: Count, step: Step }
 
+pub spec fn are_indexes(dimensions: [Dimension], indexes: [Int]) -> Bool {
+  indexes.size == dimensions.size
+    and every d in 0..dimensions.size { 0 <= indexes[d] < dimensions[d].count }
+}
+
+// How far the indexes go from a view's start, in bytes.
+pub spec fn offset(dimensions: [Dimension], indexes: [Int]) -> Int {
+  range_list(0, dimensions.size).sum(d => dimensions[d].step * (indexes.get(d) else 0))
+}
+
 // The lowest and the highest byte that a view reaches.
 data Extent { low: Address, high: Address }
+
+spec fn covers(extent: Extent?, start: Int, dimensions: [Dimension]) -> Bool {
+  every indexes: List<Int> {
+    if are_indexes(dimensions, indexes) {
+      extent is some(ends) and ends.low <= start + offset(dimensions, indexes) <= ends.high
+    }
+  }
+}
 
 // The indexes `i0, i1, …` reach the byte `start + i0 * step0 + i1 * step1 + …`.
 pub type View {
@@ -20,14 +40,35 @@ pub type View {
   pub readonly dimensions: List<Dimension>,
   extent: Extent?,  // This is none if the view is empty.
 }
+  claim covers(@extent, @start, @dimensions)
+
+pub spec fn View.reaches(self, indexes: [Int], byte: Int) -> Bool {
+  are_indexes(@dimensions, indexes) and @start + offset(@dimensions, indexes) == byte
+}
+
+pub spec fn are_apart(first: View, second: View) -> Bool {
+  every in_first: List<Int>, in_second: List<Int>, byte: Int {
+    not (first.reaches(in_first, byte) and second.reaches(in_second, byte))
+  }
+}
 
 pub type OutsideBuffer = below_first_byte | above_last_byte
 
 fn extent_of(start: Address, dimensions: [Dimension]) -> Extent? {
+  claim if succeeds { covers(result, start, dimensions) }
+
   if dimensions.any(dimension => dimension.count == 0) { return none }
 
   var low = start, high = start
-  for dimension in dimensions {
+  for at, dimension in dimensions {
+    invariant every indexes: List<Int> {
+      if are_indexes(dimensions, indexes) {
+        low
+          <= start + range_list(0, at).sum(d => dimensions[d].step * (indexes.get(d) else 0))
+          <= high
+      }
+    }
+
     reach = i128(dimension.step) * (dimension.count - 1)
     if low + reach < 0 { fail OutsideBuffer.below_first_byte }
     if high + reach > last_byte { fail OutsideBuffer.above_last_byte }
@@ -44,10 +85,16 @@ pub fn View.new(name: Str, start: Address, take dimensions: List<Dimension>) -> 
 
 // Returns the byte that the indexes reach, or none if they aren't indexes of this view.
 fn View.byte_at(self, indexes: [Int]) -> Int? {
+  claim if result is some(reached) { @reaches(indexes, reached) }
+
   if indexes.size != @dimensions.size { return none }
 
   var byte: Int = @start
   for d, dimension in @dimensions {
+    invariant byte
+      == @start + range_list(0, d).sum(k => @dimensions[k].step * (indexes.get(k) else 0))
+    invariant every k in 0..d { 0 <= indexes[k] < @dimensions[k].count }
+
     if not 0 <= indexes[d] < dimension.count { return none }
     byte += dimension.step * indexes[d]
   }
@@ -60,13 +107,27 @@ pub data SharedByte { byte: Int, first: List<Int>, second: List<Int> }
 
 pub type Verdict = apart | clash(SharedByte) | undecided
 
+// What a verdict promises about two views.
+pub spec fn Verdict.is_true_of(self, first: View, second: View) -> Bool {
+  match self {
+    :apart => are_apart(first, second)
+    :clash(found) =>
+      first.reaches(found.first, found.byte) and second.reaches(found.second, found.byte)
+    :undecided => true
+  }
+}
+
 // Returns a term for each dimension of a view that isn't empty, with its step times `sign`.
 fn View.terms(self, sign: Int) -> List<Term> {
+  claim are_terms_of(result, @dimensions, sign)
+
   @dimensions.map(dimension => Term { coefficient: sign * dimension.step, count: dimension.count })
 }
 
 // Decides whether two views share a byte, in at most `work_limit` steps.
 pub fn compare(first: View, second: View, work_limit: Int) -> Verdict {
+  claim result.is_true_of(first, second)
+
   first_extent = first.extent else return :apart
   second_extent = second.extent else return :apart
   if first_extent.high < second_extent.low or second_extent.high < first_extent.low {
@@ -75,7 +136,10 @@ pub fn compare(first: View, second: View, work_limit: Int) -> Verdict {
 
   terms = first.terms(1) + second.terms(-1)
   match equation.solve(terms, second.start - first.start, work_limit) {
-    :no_solution => :apart
+    :no_solution => {
+      proof apart_without_solution(first, second, first.terms(1), second.terms(-1))
+      :apart
+    }
     :undecided => :undecided
     :solved(values) => {
       in_first = values[..first.dimensions.size]

@@ -1,5 +1,5 @@
 // Jobs, and the clashes between the views that they use.
-import ./views { Verdict, View, compare }
+import ./views { Verdict, View, are_apart, compare }
 
 // A job's use of a view, which is given by its position in the list of views.
 pub data Access { view: Size, writes: Bool }
@@ -10,8 +10,26 @@ pub data Job { name: Text, accesses: List<Access> }
 // other. They may be the same view.
 pub data Clash { first: Size, second: Size, verdict: Verdict }
 
+// One of the clashes is between these two views, in either order.
+pub spec fn is_listed(clashes: [Clash], one: Int, other: Int) -> Bool {
+  any clash in clashes {
+    (clash.first == one and clash.second == other) or (clash.first == other and clash.second == one)
+  }
+}
+
+pub spec fn Clash.is_true_of(self, views: [View]) -> Bool {
+  @first < views.size
+    and @second < views.size
+    and @verdict is not :apart
+    and @verdict.is_true_of(views[@first], views[@second])
+}
+
 // Which jobs do something to a view. It's enough to know whether that's one job or several.
 type Who = nobody | only(Size) | several
+
+spec fn Who.may_have(self, job: Int) -> Bool {
+  self is :several or (self is :only(one) and one == job)
+}
 
 fn Who.including(self, job: Size) -> Who {
   if self is :nobody or self == :only(job) { :only(job) } else { :several }
@@ -27,10 +45,33 @@ table has_two_jobs(first: Who, second: Who) -> Bool {
 
 data Usage { users: Who = :nobody, writers: Who = :nobody }
 
+spec fn is_counted(usages: [Usage], job: Int, access: Access) -> Bool {
+  access.view < usages.size
+    and usages[access.view].users.may_have(job)
+    and (not access.writes or usages[access.view].writers.may_have(job))
+}
+
 fn usage_of(view_count: Size, jobs: [Job]) -> List<Usage> {
+  claim result.size == view_count
+  claim every id, job in jobs {
+    every access in job.accesses { is_counted(result, id, access) }
+  }
+
   var usages = List.filled(view_count, Usage {})
   for id, job in jobs {
-    for access in job.accesses {
+    invariant usages.size == view_count
+    invariant every done in 0..id {
+      every access in jobs[done].accesses { is_counted(usages, done, access) }
+    }
+
+    for at, access in job.accesses {
+      invariant usages.size == view_count
+      invariant every done in 0..id {
+        every earlier in jobs[done].accesses { is_counted(usages, done, earlier) }
+      }
+
+      invariant every done in 0..at { is_counted(usages, id, job.accesses[done]) }
+
       edit usage = usages[access.view]
       usage.users = usage.users.including(id)
       if access.writes { usage.writers = usage.writers.including(id) }
@@ -45,12 +86,46 @@ fn is_contested(first: Usage, second: Usage) -> Bool {
   has_two_jobs(first.writers, second.users) or has_two_jobs(first.users, second.writers)
 }
 
+spec fn is_settled(
+  views: [View],
+  usages: [Usage],
+  clashes: [Clash],
+  first: Int,
+  second: Int,
+) -> Bool {
+  0 <= first <= second < views.size
+    and usages.size == views.size
+    and (not is_contested(usages[first], usages[second])
+      or are_apart(views[first], views[second])
+      or is_listed(clashes, first, second))
+}
+
 // Compares each pair of views at most once, however many jobs use them.
 pub fn find_clashes(views: [View], jobs: [Job], work_limit: Int) -> List<Clash> {
+  claim every clash in result { clash.is_true_of(views) }
+
+  // No clash is missed.
+  claim every later in 0..jobs.size, earlier in 0..later {
+    every a in jobs[earlier].accesses, b in jobs[later].accesses {
+      a.view < views.size
+        and b.view < views.size
+        and if a.writes or b.writes {
+          are_apart(views[a.view], views[b.view]) or is_listed(result, a.view, b.view)
+        }
+    }
+  }
+
   usages = usage_of(views.size, jobs)
   var clashes = List<Clash>()
   for first in 0..views.size {
+    invariant every clash in clashes { clash.is_true_of(views) }
+    invariant every v in 0..first, w in v..views.size { is_settled(views, usages, clashes, v, w) }
+
     for second in first..views.size {
+      invariant every clash in clashes { clash.is_true_of(views) }
+      invariant every v in 0..first, w in v..views.size { is_settled(views, usages, clashes, v, w) }
+      invariant every w in first..second { is_settled(views, usages, clashes, first, w) }
+
       if not is_contested(usages[first], usages[second]) { continue }
       verdict = compare(views[first], views[second], work_limit)
       if verdict is not :apart { clashes.push(Clash { first, second, verdict }) }

@@ -1,16 +1,54 @@
 // Arranges jobs into batches. A batch's jobs may run at once, after the batch before has ended.
-import ./jobs { Access, Clash, Job }
+import ./jobs { Access, Clash, Job, is_listed }
+
+part proofs/batches
 
 // Why a job isn't in an earlier batch: its access `own` clashes with `theirs`, an access of `job`.
 pub data Wait { job: Size, theirs: Access, own: Access }
 
-// Batches are numbered from 1, and only the jobs in the first wait for nothing.
-pub data Placement { batch: Int, wait: Wait? }
+pub type Batch = Int where it >= 1
+
+// Only the jobs in the first batch wait for nothing.
+pub data Placement { batch: Batch, wait: Wait? }
+
+// One of the two accesses is a write, and there's a clash between their views.
+pub spec fn conflict(clashes: [Clash], a: Access, b: Access) -> Bool {
+  (a.writes or b.writes) and is_listed(clashes, a.view, b.view)
+}
+
+// The job `later` is in a later batch than each job before it that it conflicts with.
+pub spec fn keeps_order(
+  jobs: [Job],
+  clashes: [Clash],
+  placements: [Placement],
+  later: Int,
+) -> Bool {
+  0 <= later < min(jobs.size, placements.size) and every earlier in 0..later {
+    every a in jobs[earlier].accesses, b in jobs[later].accesses {
+      if conflict(clashes, a, b) { placements[earlier].batch < placements[later].batch }
+    }
+  }
+}
+
+// The job is in the first batch, or it names a conflict with an earlier job in the batch before.
+pub spec fn is_earliest(jobs: [Job], clashes: [Clash], placements: [Placement], id: Int) -> Bool {
+  if not 0 <= id < min(jobs.size, placements.size) { return false }
+  wait = placements[id].wait else return placements[id].batch == 1
+  wait.job < id
+    and placements[id].batch == placements[wait.job].batch + 1
+    and jobs[wait.job].accesses.has(wait.theirs)
+    and jobs[id].accesses.has(wait.own)
+    and conflict(clashes, wait.theirs, wait.own)
+}
 
 // Lists the views that each view clashes with.
 fn neighbors_of(view_count: Size, clashes: [Clash]) -> List<List<Size>> {
+  claim result.size == view_count and are_neighbors(result, clashes)
+
   var neighbors = List.filled(view_count, List<Size>())
-  for clash in clashes {
+  for at, clash in clashes {
+    invariant neighbors.size == view_count and are_neighbors(neighbors, clashes[..at])
+
     neighbors[clash.first].push(clash.second)
     if clash.second != clash.first { neighbors[clash.second].push(clash.first) }
   }
@@ -19,7 +57,7 @@ fn neighbors_of(view_count: Size, clashes: [Clash]) -> List<List<Size>> {
 }
 
 // An access of a job that has been placed.
-data Visit { job: Size, batch: Int, access: Access }
+data Visit { job: Size, batch: Batch, access: Access }
 
 // The visit to a view that's in the latest batch so far, and the same among those that write.
 data Latest { use: Visit? = none, write: Visit? = none }
@@ -35,9 +73,27 @@ fn later_of(known: Visit?, visit: Visit) -> Visit {
 
 // Returns the earliest batch that's after every visit that the job clashes with.
 fn place(job: Job, neighbors: [List<Size>], latest: [Latest]) -> Placement {
+  claim is_explained(result, job, neighbors, latest)
+  claim every own in job.accesses {
+    own.view < neighbors.size
+      and every view in neighbors[own.view] { is_after(result.batch, own, view, latest) }
+  }
+
   var placement = Placement { batch: 1, wait: none }
-  for own in job.accesses {
-    for view in neighbors[own.view] {
+  for at, own in job.accesses {
+    invariant is_explained(placement, job, neighbors, latest)
+    invariant every done in job.accesses[..at] {
+      done.view < neighbors.size
+        and every view in neighbors[done.view] { is_after(placement.batch, done, view, latest) }
+    }
+
+    spec before = placement.batch
+    for n, view in neighbors[own.view] {
+      invariant is_explained(placement, job, neighbors, latest) and placement.batch >= before
+      invariant every done in neighbors[own.view][..n] {
+        is_after(placement.batch, own, done, latest)
+      }
+
       if latest[view].blocker_of(own) is some(visit) and visit.batch >= placement.batch {
         wait = Wait { job: visit.job, theirs: visit.access, own }
         placement = Placement { batch: visit.batch + 1, wait }
@@ -48,8 +104,14 @@ fn place(job: Job, neighbors: [List<Size>], latest: [Latest]) -> Placement {
   placement
 }
 
-fn record(edit latest: [Latest], id: Size, job: Job, batch: Int) {
-  for access in job.accesses {
+fn record(edit latest: [Latest], id: Size, job: Job, batch: Batch) {
+  claim only_adds(old latest, latest, id, job, batch)
+  claim every access in job.accesses { is_recorded(latest, access, batch) }
+
+  for at, access in job.accesses {
+    invariant only_adds(old latest, latest, id, job, batch)
+    invariant every done in job.accesses[..at] { is_recorded(latest, done, batch) }
+
     visit = Visit { job: id, batch, access }
     edit known = latest[access.view]
     known.use = later_of(known.use, visit)
@@ -59,9 +121,22 @@ fn record(edit latest: [Latest], id: Size, job: Job, batch: Int) {
 
 // Returns a placement for each job. Every clash counts, whether it was found or left undecided.
 pub fn arrange(view_count: Size, jobs: [Job], clashes: [Clash]) -> List<Placement> {
+  claim result.size == jobs.size
+  claim every id in 0..jobs.size { keeps_order(jobs, clashes, result, id) }
+  claim every id in 0..jobs.size { is_earliest(jobs, clashes, result, id) }
+
   neighbors = neighbors_of(view_count, clashes)
   var latest = List.filled(view_count, Latest {}), placements = List<Placement>()
   for id, job in jobs {
+    invariant placements.size == id and latest.size == view_count
+    invariant every done in 0..id { keeps_order(jobs, clashes, placements, done) }
+    invariant every done in 0..id { is_earliest(jobs, clashes, placements, done) }
+    invariant every done in 0..id {
+      every access in jobs[done].accesses { is_recorded(latest, access, placements[done].batch) }
+    }
+
+    invariant every view in 0..view_count { are_real(latest[view], view, jobs, placements) }
+
     placement = place(job, neighbors, latest)
     record(edit latest, id, job, placement.batch)
     placements.push(placement)

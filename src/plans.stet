@@ -1,12 +1,34 @@
 // A plan is the clashes among some jobs, and the batches that follow from them.
-import ./batches { Placement, arrange }
+import ./batches { Placement, arrange, is_earliest, keeps_order }
 import ./jobs { Clash, Job, find_clashes }
-import ./views { View }
+import ./views { View, are_apart }
 
 // There's a placement for each job, in the jobs' order.
 pub data Plan { clashes: List<Clash>, placements: List<Placement> }
 
 pub fn make_plan(views: [View], jobs: [Job], work_limit: Int) -> Plan {
+  // Each clash is either undecided, or names indexes in both views that reach the same byte.
+  claim every clash in result.clashes { clash.is_true_of(views) }
+
+  // Every job has one batch. It's the earliest that keeps the order across every clash, whether
+  // that was found or left undecided.
+  claim result.placements.size == jobs.size
+  claim every id in 0..jobs.size {
+    keeps_order(jobs, result.clashes, result.placements, id)
+      and is_earliest(jobs, result.clashes, result.placements, id)
+  }
+
+  // Whatever the search finds, a job never runs beside or ahead of an earlier one if either writes
+  // a byte that the other uses.
+  claim every later in 0..jobs.size, earlier in 0..later {
+    every a in jobs[earlier].accesses, b in jobs[later].accesses {
+      if (a.writes or b.writes)
+          and result.placements[later].batch <= result.placements[earlier].batch {
+        are_apart(views[a.view], views[b.view])
+      }
+    }
+  }
+
   clashes = find_clashes(views, jobs, work_limit)
   placements = arrange(views.size, jobs, clashes)
   Plan { clashes, placements }

@@ -7,6 +7,8 @@ import ./views { View, are_apart }
 pub data Plan { clashes: List<Clash>, placements: List<Placement> }
 
 pub fn make_plan(views: [View], jobs: [Job], work_limit: Int) -> Plan {
+  claim terminates
+
   // Each clash is either undecided, or names indexes in both views that reach the same byte.
   claim every clash in result.clashes { clash.is_true_of(views) }
 

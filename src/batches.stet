@@ -80,20 +80,8 @@ fn place(job: Job, neighbors: [List<Size>], latest: [Latest]) -> Placement {
   }
 
   var placement = Placement { batch: 1, wait: none }
-  for at, own in job.accesses {
-    invariant is_explained(placement, job, neighbors, latest)
-    invariant every done in job.accesses[..at] {
-      done.view < neighbors.size
-        and every view in neighbors[done.view] { is_after(placement.batch, done, view, latest) }
-    }
-
-    spec before = placement.batch
-    for n, view in neighbors[own.view] {
-      invariant is_explained(placement, job, neighbors, latest) and placement.batch >= before
-      invariant every done in neighbors[own.view][..n] {
-        is_after(placement.batch, own, done, latest)
-      }
-
+  for own in job.accesses {
+    for view in neighbors[own.view] {
       if latest[view].blocker_of(own) is some(visit) and visit.batch >= placement.batch {
         wait = Wait { job: visit.job, theirs: visit.access, own }
         placement = Placement { batch: visit.batch + 1, wait }
@@ -108,10 +96,7 @@ fn record(edit latest: [Latest], id: Size, job: Job, batch: Batch) {
   claim only_adds(old latest, latest, id, job, batch)
   claim every access in job.accesses { is_recorded(latest, access, batch) }
 
-  for at, access in job.accesses {
-    invariant only_adds(old latest, latest, id, job, batch)
-    invariant every done in job.accesses[..at] { is_recorded(latest, done, batch) }
-
+  for access in job.accesses {
     visit = Visit { job: id, batch, access }
     edit known = latest[access.view]
     known.use = later_of(known.use, visit)

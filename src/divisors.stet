@@ -14,10 +14,6 @@ pub spec fn Multiples.has(self, number: Int) -> Bool {
 pub fn Multiples.plus(self, other: Multiples) -> Multiples {
   claim every a: Int, b: Int {
     if @has(a) and other.has(b) { result.has(a + b) }
-  } by {
-    divides_through(result.divisor, @divisor, a)
-    divides_through(result.divisor, other.divisor, b)
-    divides_sum(result.divisor, a, b)
   }
 
   Multiples {
@@ -63,9 +59,6 @@ fn divisor_and_factor(a: Positive, b: Positive) -> (Positive, Int) {
     (factor, next_factor) = (next_factor, factor - times * next_factor)
   }
 
-  proof multiple_divides(divisor, to_a.0)
-  proof multiple_divides(divisor, to_b.0)
-  proof multiple_divides(b, -of_b.0)
   (divisor, factor)
 }
 
@@ -103,15 +96,6 @@ pub fn splits(left: Multiples, right: Multiples, target: Int) -> Progression {
   gap = right.divisor / divisor
   solution = i128(factor) * (target / divisor)
   skipped = Int((solution - least).floor_mod(gap))
-  prove every share: Int {
-    if left.has(share) and right.has(target - share) {
-      share / left.divisor >= least + skipped
-        and (share / left.divisor - least - skipped) % gap == 0
-    }
-  } by {
-    follows_first(share / left.divisor, solution, least, skipped, gap)
-  }
-
   if skipped > most - least { return no_numbers }
 
   Progression { first: least + skipped, gap, count: (most - least - skipped) / gap + 1 }

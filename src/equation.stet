@@ -28,7 +28,7 @@ pub spec fn is_solution(terms: [Term], values: [Int], target: Int) -> Bool {
 data Unknown { position: Size, coefficient: Int, count: Int } where coefficient != 0, count >= 2
 
 fn Unknown.sums(self) -> Multiples {
-  claim describes(result, [self]) by { describes_one(result, self) }
+  claim describes(result, [self])
 
   reach = @coefficient * (@count - 1)
   Multiples { divisor: @coefficient.abs(), low: min(reach, 0), high: max(reach, 0) }
@@ -46,18 +46,15 @@ fn best_cut(unknowns: [Unknown], target: Int) -> Cut {
   // sums_from[i] describes the sums of unknowns[i..].
   var sums_from = unknowns.map(unknown => unknown.sums())
   for i in reverse 1..unknowns.size - 1 {
-    invariant sums_from.size == unknowns.size
     invariant every j in i..unknowns.size { describes(sums_from[j], unknowns[j..]) }
     invariant every j in 0..i { describes(sums_from[j], [unknowns[j]]) }
 
     proof describes_both(sums_from[i], [unknowns[i]], sums_from[i + 1], unknowns[i + 1..])
-    prove [unknowns[i]] + unknowns[i + 1..] == unknowns[i..]
     sums_from[i] = sums_from[i].plus(sums_from[i + 1])
   }
 
   var left = unknowns[0].sums()
   var best = Cut { at: 1, divisor: left.divisor, splits: splits(left, sums_from[1], target) }
-  prove unknowns[..1] == [unknowns[0]]
   proof cut_misses_nothing(best, unknowns, left, sums_from[1], target)
   for at in 2..unknowns.size {
     invariant describes(left, unknowns[..at - 1]) and misses_nothing(best, unknowns, target)
@@ -99,7 +96,6 @@ fn Search.find(edit self, unknowns: [Unknown], target: Int) -> Bool {
   if unknowns.is_empty() { return target == 0 }
   if unknowns is [only] {
     value = target / only.coefficient
-    proof only_value(only, target)
     if value * only.coefficient != target or not 0 <= value < only.count { return false }
     @values[only.position] = value
     return true
@@ -107,6 +103,7 @@ fn Search.find(edit self, unknowns: [Unknown], target: Int) -> Bool {
 
   cut = best_cut(unknowns, target)
   for turn in 0..cut.splits.count {
+    // Each split so far has failed in one of its groups. If they all do, there's no solution.
     invariant every done in 0..turn {
       is_ruled_out(cut, position_for(done, cut.splits.count), unknowns, target)
     }

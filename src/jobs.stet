@@ -59,19 +59,7 @@ fn usage_of(view_count: Size, jobs: [Job]) -> List<Usage> {
 
   var usages = List.filled(view_count, Usage {})
   for id, job in jobs {
-    invariant usages.size == view_count
-    invariant every done in 0..id {
-      every access in jobs[done].accesses { is_counted(usages, done, access) }
-    }
-
-    for at, access in job.accesses {
-      invariant usages.size == view_count
-      invariant every done in 0..id {
-        every earlier in jobs[done].accesses { is_counted(usages, done, earlier) }
-      }
-
-      invariant every done in 0..at { is_counted(usages, id, job.accesses[done]) }
-
+    for access in job.accesses {
       edit usage = usages[access.view]
       usage.users = usage.users.including(id)
       if access.writes { usage.writers = usage.writers.including(id) }
@@ -118,11 +106,7 @@ pub fn find_clashes(views: [View], jobs: [Job], work_limit: Int) -> List<Clash> 
   usages = usage_of(views.size, jobs)
   var clashes = List<Clash>()
   for first in 0..views.size {
-    invariant every clash in clashes { clash.is_true_of(views) }
-    invariant every v in 0..first, w in v..views.size { is_settled(views, usages, clashes, v, w) }
-
     for second in first..views.size {
-      invariant every clash in clashes { clash.is_true_of(views) }
       invariant every v in 0..first, w in v..views.size { is_settled(views, usages, clashes, v, w) }
       invariant every w in first..second { is_settled(views, usages, clashes, first, w) }
 

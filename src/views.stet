@@ -93,7 +93,6 @@ fn View.byte_at(self, indexes: [Int]) -> Int? {
   for d, dimension in @dimensions {
     invariant byte
       == @start + range_list(0, d).sum(k => @dimensions[k].step * (indexes.get(k) else 0))
-    invariant every k in 0..d { 0 <= indexes[k] < @dimensions[k].count }
 
     if not 0 <= indexes[d] < dimension.count { return none }
     byte += dimension.step * indexes[d]

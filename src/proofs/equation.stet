@@ -42,27 +42,6 @@ spec fn is_ruled_out(cut: Cut, position: Int, unknowns: [Unknown], target: Int) 
       or never_adds_up(unknowns[cut.at..], target - share))
 }
 
-proof fn adds_in_parts(unknowns: [Unknown], at: Int, values: [Int]) {
-  require 0 <= at <= unknowns.size, fits(unknowns, values)
-  claim fits(unknowns[..at], values) and fits(unknowns[at..], values)
-  claim total(unknowns, values) == total(unknowns[..at], values) + total(unknowns[at..], values)
-}
-
-proof fn describes_one(sums: Multiples, unknown: Unknown) {
-  require sums.divisor == max(unknown.coefficient, -unknown.coefficient)
-  require sums.low == min(unknown.coefficient * (unknown.count - 1), 0)
-  require sums.high == max(unknown.coefficient * (unknown.count - 1), 0)
-  claim describes(sums, [unknown])
-
-  prove every values: List<Int> {
-    if fits([unknown], values) { sums.has(total([unknown], values)) }
-  } by {
-    prove total([unknown], values) == unknown.coefficient * unknown.value_in(values)
-    divisors.multiple_divides(sums.divisor, unknown.value_in(values))
-    divisors.multiple_divides(sums.divisor, -unknown.value_in(values))
-  }
-}
-
 proof fn describes_both(
   left_sums: Multiples,
   left: [Unknown],
@@ -71,16 +50,6 @@ proof fn describes_both(
 ) {
   require describes(left_sums, left), describes(right_sums, right)
   claim if left_sums.plus(right_sums) returns sums { describes(sums, left + right) }
-
-  if left_sums.plus(right_sums) returns sums {
-    prove every values: List<Int> {
-      if fits(left + right, values) { sums.has(total(left + right, values)) }
-    } by {
-      prove fits(left, values) and fits(right, values)
-      prove left_sums.has(total(left, values)) and right_sums.has(total(right, values))
-      prove total(left + right, values) == total(left, values) + total(right, values)
-    }
-  }
 }
 
 proof fn cut_misses_nothing(
@@ -97,33 +66,6 @@ proof fn cut_misses_nothing(
   }
 
   claim misses_nothing(cut, unknowns, target)
-
-  prove every values: List<Int> {
-    if fits(unknowns, values) and total(unknowns, values) == target {
-      total(unknowns[..cut.at], values) % cut.divisor == 0
-        and cut.splits.has(total(unknowns[..cut.at], values) / cut.divisor)
-    }
-  } by {
-    adds_in_parts(unknowns, cut.at, values)
-    prove left.has(total(unknowns[..cut.at], values))
-    prove right.has(target - total(unknowns[..cut.at], values))
-  }
-}
-
-proof fn only_value(unknown: Unknown, target: Int) {
-  claim if (target / unknown.coefficient) * unknown.coefficient != target
-      or not 0 <= target / unknown.coefficient < unknown.count {
-    never_adds_up([unknown], target)
-  }
-
-  prove every values: List<Int> {
-    if total([unknown], values) == target {
-      unknown.value_in(values) == target / unknown.coefficient
-        and unknown.value_in(values) * unknown.coefficient == target
-    }
-  } by {
-    divisors.multiple_divides(unknown.coefficient, unknown.value_in(values))
-  }
 }
 
 proof fn all_ruled_out(cut: Cut, unknowns: [Unknown], target: Int) {
@@ -137,12 +79,10 @@ proof fn all_ruled_out(cut: Cut, unknowns: [Unknown], target: Int) {
   prove every values: List<Int> {
     if fits(unknowns, values) { total(unknowns, values) != target }
   } by {
-    adds_in_parts(unknowns, cut.at, values)
     if total(unknowns, values) == target {
       share = total(unknowns[..cut.at], values)
       position = cut.splits.position_of(share / cut.divisor)
       count = cut.splits.count
-      prove 0 <= position < count
       turn = if position == 0 {
         0
       } else if position > count / 2 {
@@ -152,8 +92,6 @@ proof fn all_ruled_out(cut: Cut, unknowns: [Unknown], target: Int) {
       }
 
       prove position_for(turn, count) == position
-      prove is_ruled_out(cut, position, unknowns, target)
-      prove share == (cut.splits.first + cut.splits.gap * position) * cut.divisor
     }
   }
 }

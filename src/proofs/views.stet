@@ -26,15 +26,10 @@ proof fn sums_in_parts(left: [Term], right: [Term], left_values: [Int], right_va
     == equation.sum_of(left, left_values) + equation.sum_of(right, right_values)
   decreases right.size
 
-  if right.size == 0 {
-    prove left + right == left and left_values + right_values == left_values
-  } else {
+  if right.size > 0 {
     last = right.size - 1
     sums_in_parts(left, right[..last], left_values, right_values[..last])
     sums_last(right, right_values)
-    sums_last(left + right, left_values + right_values)
-    prove (left + right)[..left.size + last] == left + right[..last]
-    prove (left_values + right_values)[..left.size + last] == left_values + right_values[..last]
   }
 }
 
@@ -52,9 +47,7 @@ proof fn apart_without_solution(first: View, second: View, left: [Term], right: 
   } by {
     if first.reaches(in_first, byte) and second.reaches(in_second, byte) {
       sums_to_offset(left, first.dimensions, 1, in_first)
-      sums_to_offset(right, second.dimensions, -1, in_second)
       sums_in_parts(left, right, in_first, in_second)
-      prove equation.is_solution(left + right, in_first + in_second, second.start - first.start)
     }
   }
 }

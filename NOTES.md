@@ -15,3 +15,19 @@
    earlier batch.
 5. Every job is in exactly one batch, and it's the earliest that the clashes allow.
 6. The search for one pair ends within the work limit, however large the views are.
+
+## Other rules
+- A view with a count of 0 is empty and touches nothing. One with no dimensions is a single byte.
+- A job never clashes with itself, even if its own views overlap or a view reaches a byte twice.
+- Two jobs that use the same view can clash over it, and the clash then names that view twice.
+- A clash names one shared byte, which isn't always the lowest. It's printed once for a pair of
+  views, however many jobs use them, in the order in which the views were declared.
+- A batch lists its jobs in their original order. With no jobs, `plan` prints nothing.
+- Views that are empty, that start at the same byte or whose ranges don't meet take no steps, so
+  they're decided even with `--work-limit 0`.
+- A search that would go over 1,000 levels deep is undecided, whatever the work limit. That takes
+  two views with over 1,000 dimensions between them.
+- No two views, no two jobs and no two dimensions of a view may have the same name. A name has no
+  spaces or control characters, and none of `#=,[]*;`.
+- A job may leave out `reads=` and `writes=`, or repeat them.
+- The first mistake in the input is reported with its line, and nothing else is printed.

@@ -3,9 +3,10 @@ import cli
 import io
 import system
 import ./input { BadLine, Input }
+import ./pairs { are_all_apart, compare_pairs }
 import ./plans
 import ./report
-import ./views
+import ./views { View }
 
 // Finds the bytes that strided views of one buffer share, and groups jobs that can run together.
 // FILE, or - for standard input, has lines like these, where each dimension is NAME=COUNT*STEP:
@@ -41,38 +42,41 @@ fn run_plan(given: Input, work_limit: Int) {
   io.with_stdout(print => report.print_plan(given.views, given.jobs, plan, print))
 }
 
-// Prints a line for each pair of views, and returns whether they're all apart.
-fn run_compare(given: Input, names: [Text], work_limit: Int) -> Bool {
-  var ids = if names.is_empty() { List.filled_by(given.views.size, id => id) } else { [] }
-  for name in names {
-    ids.push(given.find_view(name) else fail Refusal { message: "there's no view named '{name}'" })
-  }
+// Returns the positions of the named views, or of all the views if none is named.
+fn chosen_views(given: Input, names: [Text]) -> List<Size> {
+  if names.is_empty() { return List.filled_by(given.views.size, id => id) }
 
-  var are_apart = true
+  names.map(name => {
+    given.find_view(name) else fail Refusal { message: "there's no view named '{name}'" }
+  })
+}
+
+// Prints a line for each pair of the chosen views, and returns the exit code.
+fn run_compare(views: [View], ids: [Size], work_limit: Int) -> u8 {
+  // The command only succeeds if no two of them share a byte.
+  claim if succeeds and result == 0 { are_all_apart(views, ids, ids.size) }
+
+  var is_clear = false
   io.with_stdout(print => {
-    for position, first_id in ids {
-      for second_id in ids[position + 1..] {
-        first = given.views[first_id]
-        second = given.views[second_id]
-        verdict = views.compare(first, second, work_limit)
-        if verdict is not :apart { are_apart = false }
-        print(report.verdict_line(first, second, verdict))
-      }
-    }
+    is_clear = compare_pairs(views, ids, work_limit, (first, second, verdict) => {
+      print(report.verdict_line(first, second, verdict))
+    })
   })
 
-  are_apart
+  if is_clear { 0 } else { 1 }
 }
 
 fn run(options: Options) -> u8 {
   match options.command {
-    :plan(file) => run_plan(read_input(file), options.work_limit)
+    :plan(file) => {
+      run_plan(read_input(file), options.work_limit)
+      0
+    }
     :compare(file, names) => {
-      if not run_compare(read_input(file), names, options.work_limit) { return 1 }
+      given = read_input(file)
+      run_compare(given.views, chosen_views(given, names), options.work_limit)
     }
   }
-
-  0
 }
 
 fn main() -> u8 {

@@ -43,6 +43,18 @@ test "compare treats an undecided pair as clashing" with scenarios {
   })
 }
 
+test "compare exits with 1 wherever the pair that isn't apart comes" with scenarios {
+  names = each("a b c", "a c b", "c a b")
+  clashing = "view a start=0\nview b start=0\nview c start=9"
+  interleaved = "view a start=0 i=2*2\nview b start=1 i=2*2\nview c start=9"
+  with_tool(() => {
+    expect run_command("compare -", input: clashing).exit_code == 1
+    expect run_command("compare - {names}", input: clashing).exit_code == 1
+    expect run_command("compare - {names}", input: interleaved).exit_code == 0
+    expect run_command("compare - {names} --work-limit 0", input: interleaved).exit_code == 1
+  })
+}
+
 const jobs = """
 
   job fill_odd  writes=odd

@@ -32,5 +32,14 @@ expect_text out 'clash at byte 1023: odd[antenna=63, byte=7] and last[]'
 expect_exit 2 "$PROGRAM" compare missing
 expect_text err 'no such file or folder'
 
+# Output that was lost must pass for neither a plan nor a verdict.
+if [ -w /dev/full ]; then
+  echo 'job fill writes=even' >> in
+  for command in plan compare; do
+    expect_exit 3 sh -c '"$PROGRAM" "$1" in > /dev/full' sh "$command"
+    expect_text err 'the output is incomplete'
+  done
+fi
+
 expect_exit 0 "$PROGRAM" --help
 expect_text out usage

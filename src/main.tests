@@ -104,6 +104,34 @@ test "plan prints nothing if there are no jobs" with scenarios {
   with_tool(() => { expect run_command("plan antennas") == CommandResult {} })
 }
 
+// Two views that are apart, and whose search grows with `count`, since their steps are unrelated.
+fn hard_pair(count: Int) -> Text {
+  """
+    view a start=0 i={count}*817077201113 j={count}*611178003457
+    view b start=5 i={count}*531969375977
+    job first writes=a
+    job second reads=b
+    """
+}
+
+test "each pair gets 100,000 steps by default" with scenarios {
+  command = each("compare", "plan")
+  (just_under, just_over) = (hard_pair(76_795), hard_pair(76_796))
+  with_tool(() => {
+    expect is_undecided("{command} - --work-limit 99998", just_under)
+    expect not is_undecided("{command} -", just_under)
+    expect is_undecided("{command} -", just_over)
+    expect not is_undecided("{command} - --work-limit 100001", just_over)
+    expect run_command("--help").stdout.contains("(100000 by default)")
+  })
+}
+
+fn is_undecided(arguments: Str, input: Str) -> Bool {
+  stdout = run_command(arguments, input).stdout
+  expect not stdout.is_empty()
+  stdout.starts_with("undecided")
+}
+
 // Changes one byte of a valid input, or cuts the input short there.
 test "damaged input is planned or refused" (position: u16, new_byte: u8?) with scenarios {
   var input = concat([antennas, jobs])

@@ -1,5 +1,6 @@
 import random
 import ./model { SmallView, expect_reaches, share_a_byte, view_of }
+import ./slices { any_array }
 
 const plenty = 1_000_000
 
@@ -69,6 +70,24 @@ test "antennas of a terabyte buffer are told apart in a few steps" {
   expect compare(view_of(0, shape), view_of(8, shape), 50) == :apart
   expect_clash(view_of(0, shape), view_of(7, shape), 50)
   expect compare(view_of(0, shape), view_of(8, shape), 0) == :undecided
+}
+
+test "large slices of one array are decided rightly, within 100 steps" {
+  var rng = random.new(4), clash_count = 0, searched_apart_count = 0
+  for _ in 0..20_000 {
+    array = any_array(edit rng)
+    (first, second) = (array.any_slice(edit rng), array.any_slice(edit rng))
+    if first.meets(second) {
+      expect_clash(first.view, second.view, 100)
+      clash_count += 1
+    } else {
+      expect compare(first.view, second.view, 100) == :apart
+      if compare(first.view, second.view, 0) == :undecided { searched_apart_count += 1 }
+    }
+  }
+
+  // The slices would show little if they all clashed, or were apart by their ranges alone.
+  expect clash_count > 4000 and searched_apart_count > 4000
 }
 
 test "an empty view touches nothing, even itself" {

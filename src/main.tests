@@ -1,5 +1,9 @@
 // These tests run the real main on a simulated machine.
+import random
 import server/scenarios { CommandResult, run_command, start_command }
+import ./jobs { Job }
+import ./model { SmallWorld, busy_world }
+import ./printed { expect_true_comparison, expect_true_plan, input_text }
 
 const antennas = """
   view even  start=0  time=100*1024 antenna=64*16 byte=8*1
@@ -55,7 +59,7 @@ test "compare exits with 1 wherever the pair that isn't apart comes" with scenar
   })
 }
 
-const jobs = """
+const job_lines = """
 
   job fill_odd  writes=odd
   job fill_even writes=even
@@ -79,7 +83,7 @@ test "plan prints the clashes, and then the batches" with scenarios {
 
     """
   with_tool(() => {
-    expect run_command("plan -", input: antennas + jobs) == CommandResult { stdout }
+    expect run_command("plan -", input: antennas + job_lines) == CommandResult { stdout }
   })
 }
 
@@ -102,6 +106,47 @@ test "plan keeps jobs in order across an undecided pair" with scenarios {
 
 test "plan prints nothing if there are no jobs" with scenarios {
   with_tool(() => { expect run_command("plan antennas") == CommandResult {} })
+}
+
+// Runs a command that has no mistake in it. The default limit has to decide any small views.
+fn run_on(input: Str, arguments: Str, work_limit: Int?) -> CommandResult {
+  option = if work_limit is some(limit) { "--work-limit {limit}" } else { "" }
+  result = run_command("{arguments} {option}", input)
+  expect result.stderr == ""
+  expect work_limit is not none or not result.stdout.contains("undecided")
+  result
+}
+
+fn expect_true_output(views: [View], jobs: [Job], work_limit: Int?) {
+  input = input_text(views, jobs)
+  planned = run_on(input, "plan -", work_limit)
+  expect planned.exit_code == 0
+  expect_true_plan(planned.stdout, views, jobs)
+
+  of_all = run_on(input, "compare -", work_limit)
+  expect_true_comparison(of_all.stdout, of_all.exit_code, views)
+
+  // These aren't in their declared order, and may name a view twice.
+  chosen = [views[views.size - 1], views[0], views[views.size / 2]]
+  of_chosen = run_on(input, "compare - {chosen.map(view => view.name).join(" ")}", work_limit)
+  expect_true_comparison(of_chosen.stdout, of_chosen.exit_code, chosen)
+}
+
+type LowLimit = Int where 0 <= it <= 30
+
+test "all that's printed is true of the input" (world: SmallWorld, work_limit: LowLimit?)
+    with scenarios {
+  with_tool(() => expect_true_output(world.views(), world.jobs(), work_limit))
+}
+
+test "all that's printed is true of a busy input" with scenarios {
+  with_tool(() => {
+    var rng = random.new(5)
+    for round in 0..100 {
+      (views, jobs) = busy_world(edit rng)
+      expect_true_output(views, jobs, if round % 2 == 0 { none } else { rng.below(12) })
+    }
+  })
 }
 
 // Two views that are apart, and whose search grows with `count`, since their steps are unrelated.
@@ -134,7 +179,7 @@ fn is_undecided(arguments: Str, input: Str) -> Bool {
 
 // Changes one byte of a valid input, or cuts the input short there.
 test "damaged input is planned or refused" (position: u16, new_byte: u8?) with scenarios {
-  var input = concat([antennas, jobs])
+  var input = concat([antennas, job_lines])
   at = Int(position) % input.size
   if new_byte is some(byte) { input[at] = byte } else { input.truncate(at) }
   with_tool(() => {

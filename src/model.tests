@@ -1,4 +1,5 @@
 // A slow, plain model for the tests, which lists every byte of a view.
+import random
 import ./jobs { Access, Job }
 import ./views { Dimension, View }
 
@@ -16,8 +17,10 @@ pub fn SmallView.view(self, name: Str = "v") -> View {
 
 // Makes a view from a count and a step for each dimension.
 pub fn view_of(start: Int, shape: [(Int, Int)], name: Str = "v") -> View {
-  dimensions =
-    List.filled_by(shape.size, d => Dimension { name: "d{d}", count: shape[d].0, step: shape[d].1 })
+  dimensions = List.filled_by(shape.size, d => {
+    Dimension { name: "{name}_d{d}", count: shape[d].0, step: shape[d].1 }
+  })
+
   View(name, start, dimensions)
 }
 
@@ -76,3 +79,20 @@ pub fn reads(view: Size) -> Access { Access { view, writes: false } }
 pub fn writes(view: Size) -> Access { Access { view, writes: true } }
 
 pub fn job_of(accesses: [Access]) -> Job { Job { name: "j", accesses } }
+
+// Makes more views and jobs than a SmallWorld has. Their names aren't in alphabetical order.
+pub fn busy_world(edit rng: random.Rng) -> (List<View>, List<Job>) {
+  views = List.filled_by(2 + rng.below(11), id => {
+    shape = List.filled_by(rng.below(4), _ => (rng.below(6), rng.below(25) - 12))
+    view_of(200 + rng.below(40), shape, "v{rng.below(10)}_{id}")
+  })
+
+  jobs = List.filled_by(rng.below(40), id => Job {
+    name: "j{rng.below(10)}_{id}",
+    accesses: List.filled_by(rng.below(4), _ => {
+      Access { view: rng.below(views.size), writes: rng.below(3) == 0 }
+    }),
+  })
+
+  (views, jobs)
+}

@@ -1,6 +1,8 @@
 // Jobs, and the clashes between the views that they use.
 import ./views { Verdict, View, are_apart, compare }
 
+part proofs/jobs
+
 // A job's use of a view, which is given by its position in the list of views.
 pub data Access { view: Size, writes: Bool }
 
@@ -22,6 +24,37 @@ pub spec fn Clash.is_true_of(self, views: [View]) -> Bool {
     and @second < views.size
     and @verdict is not :apart
     and @verdict.is_true_of(views[@first], views[@second])
+}
+
+pub spec fn Job.uses(self, view: Int) -> Bool {
+  any access in @accesses { access.view == view }
+}
+
+pub spec fn Job.writes(self, view: Int) -> Bool {
+  any access in @accesses { access.view == view and access.writes }
+}
+
+// One job writes the view `written`, and another job uses the view `used`.
+pub spec fn writes_against(jobs: [Job], written: Int, used: Int) -> Bool {
+  any writer in 0..jobs.size, user in 0..jobs.size {
+    writer != user and jobs[writer].writes(written) and jobs[user].uses(used)
+  }
+}
+
+pub spec fn Clash.matters_to(self, jobs: [Job]) -> Bool {
+  writes_against(jobs, @first, @second) or writes_against(jobs, @second, @first)
+}
+
+// The clashes are in the order of their views, and no pair of views comes twice.
+pub spec fn are_in_order(clashes: [Clash]) -> Bool {
+  every clash in clashes { clash.first <= clash.second }
+    and every later in 0..clashes.size, earlier in 0..later {
+      comes_before(clashes[earlier], clashes[later].first, clashes[later].second)
+    }
+}
+
+spec fn comes_before(clash: Clash, first: Int, second: Int) -> Bool {
+  clash.first < first or (clash.first == first and clash.second < second)
 }
 
 // Which jobs do something to a view. It's enough to know whether that's one job or several.
@@ -52,7 +85,7 @@ spec fn is_counted(usages: [Usage], job: Int, access: Access) -> Bool {
 }
 
 fn usage_of(view_count: Size, jobs: [Job]) -> List<Usage> {
-  claim result.size == view_count
+  claim result.size == view_count and are_real(result, jobs)
   claim every id, job in jobs {
     every access in job.accesses { is_counted(result, id, access) }
   }
@@ -91,6 +124,12 @@ spec fn is_settled(
 // Compares each pair of views at most once, however many jobs use them.
 pub fn find_clashes(views: [View], jobs: [Job], work_limit: Int) -> List<Clash> {
   claim every clash in result { clash.is_true_of(views) }
+  claim every clash in result {
+    clash.verdict == compare(views[clash.first], views[clash.second], work_limit)
+  }
+
+  claim every clash in result { clash.matters_to(jobs) }
+  claim are_in_order(result)
 
   // No clash is missed.
   claim every later in 0..jobs.size, earlier in 0..later {
@@ -109,8 +148,11 @@ pub fn find_clashes(views: [View], jobs: [Job], work_limit: Int) -> List<Clash> 
     for second in first..views.size {
       invariant every v in 0..first, w in v..views.size { is_settled(views, usages, clashes, v, w) }
       invariant every w in first..second { is_settled(views, usages, clashes, first, w) }
+      invariant every clash in clashes { comes_before(clash, first, second) }
 
       if not is_contested(usages[first], usages[second]) { continue }
+      proof two_jobs_are_real(jobs, usages[first].writers, first, usages[second].users, second)
+      proof two_jobs_are_real(jobs, usages[second].writers, second, usages[first].users, first)
       verdict = compare(views[first], views[second], work_limit)
       if verdict is not :apart { clashes.push(Clash { first, second, verdict }) }
     }

@@ -1,7 +1,7 @@
 // A plan is the clashes among some jobs, and the batches that follow from them.
 import ./batches { Placement, arrange, is_earliest, keeps_order }
-import ./jobs { Clash, Job, find_clashes }
-import ./views { View, are_apart }
+import ./jobs { Clash, Job, are_in_order, find_clashes }
+import ./views { View, are_apart, compare }
 
 // There's a placement for each job, in the jobs' order.
 pub data Plan { clashes: List<Clash>, placements: List<Placement> }
@@ -11,6 +11,16 @@ pub fn make_plan(views: [View], jobs: [Job], work_limit: Int) -> Plan {
 
   // Each clash is either undecided, or names indexes in both views that reach the same byte.
   claim every clash in result.clashes { clash.is_true_of(views) }
+
+  // It's what comparing the two views gives, so the plan leaves no more undecided than that does.
+  claim every clash in result.clashes {
+    clash.verdict == compare(views[clash.first], views[clash.second], work_limit)
+  }
+
+  // A pair of views is listed once at most, and only if one job writes one and another job uses the
+  // other.
+  claim are_in_order(result.clashes)
+  claim every clash in result.clashes { clash.matters_to(jobs) }
 
   // Every job has one batch. It's the earliest that keeps the order across every clash, whether
   // that was found or left undecided.

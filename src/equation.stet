@@ -18,10 +18,12 @@ pub spec fn sum_of(terms: [Term], values: [Int]) -> Int {
   range_list(0, terms.size).sum(i => terms[i].coefficient * (values.get(i) else 0))
 }
 
+pub spec fn are_in_bounds(terms: [Term], values: [Int]) -> Bool {
+  values.size == terms.size and every i in 0..terms.size { 0 <= values[i] < terms[i].count }
+}
+
 pub spec fn is_solution(terms: [Term], values: [Int], target: Int) -> Bool {
-  values.size == terms.size
-    and every i in 0..terms.size { 0 <= values[i] < terms[i].count }
-    and sum_of(terms, values) == target
+  are_in_bounds(terms, values) and sum_of(terms, values) == target
 }
 
 // A term that can change the sum, and its position among the caller's terms.
@@ -88,7 +90,13 @@ type Search { values: List<Int>, steps_left: Int }
 // are some. That takes a step for each unknown, besides the steps that the two groups take.
 fn Search.find(edit self, unknowns: [Unknown], target: Int) -> Bool {
   max_depth 1000  // This protects the stack. Only a search of over 1,000 unknowns can reach it.
+  proved require have_own_positions(unknowns, @values.size)
   claim if succeeds and not result { never_adds_up(unknowns, target) }
+  claim if succeeds and result {
+    fits(unknowns, @values) and total(unknowns, @values) == target
+  }
+
+  claim only_changes(unknowns, old @values, @values)
 
   if @steps_left < unknowns.size { fail OutOfWork {} }
   @steps_left -= unknowns.size
@@ -108,8 +116,14 @@ fn Search.find(edit self, unknowns: [Unknown], target: Int) -> Bool {
       is_ruled_out(cut, position_for(done, cut.splits.count), unknowns, target)
     }
 
+    invariant only_changes(unknowns, old @values, @values)
+
     share = cut.splits.at(position_for(turn, cut.splits.count)) * cut.divisor
-    if @find(unknowns[cut.at..], target - share) and @find(unknowns[..cut.at], share) {
+    if not @find(unknowns[cut.at..], target - share) { continue }
+
+    spec halfway = @values
+    if @find(unknowns[..cut.at], share) {
+      proof keeps_other_group(unknowns, cut.at, halfway, @values)
       return true
     }
   }
@@ -120,21 +134,25 @@ fn Search.find(edit self, unknowns: [Unknown], target: Int) -> Bool {
 
 // Returns the terms that can change the sum, with the largest coefficients first.
 fn unknowns_of(terms: [Term]) -> List<Unknown> {
-  claim every values: List<Int>, target: Int {
-    if is_solution(terms, values, target) {
-      fits(result, values) and total(result, values) == target
+  claim every values: List<Int> {
+    if are_in_bounds(terms, values) {
+      fits(result, values) and total(result, values) == sum_of(terms, values)
     }
   }
+
+  claim have_own_positions(result, terms.size)
+  claim every unknown in result { unknown.count == terms[unknown.position].count }
 
   var unknowns = List<Unknown>()
   for position, term in terms {
     invariant every unknown in unknowns {
-      unknown.position < terms.size and unknown.count == terms[unknown.position].count
+      unknown.position < position and unknown.count == terms[unknown.position].count
     }
 
+    invariant have_own_positions(unknowns, terms.size)
+
     invariant every values: List<Int> {
-      if values.size == terms.size
-          and every i in 0..terms.size { 0 <= values[i] < terms[i].count } {
+      if are_in_bounds(terms, values) {
         total(unknowns, values)
           == range_list(0, position).sum(i => terms[i].coefficient * (values.get(i) else 0))
       }
@@ -156,9 +174,12 @@ pub fn solve(terms: [Term], target: Int, work_limit: Int) -> Answer {
     every values: List<Int> { not is_solution(terms, values, target) }
   }
 
+  claim if result is :solved(values) { is_solution(terms, values, target) }
+
   var search = Search { values: List.filled(terms.size, 0), steps_left: work_limit }
   if target == 0 { return :solved(search.values) }
 
   is_solved = search.find(unknowns_of(terms), target) catch _ { return :undecided }
+  prove if is_solved { are_in_bounds(terms, search.values) }
   if is_solved { :solved(search.values) } else { :no_solution }
 }

@@ -83,18 +83,15 @@ pub fn View.new(name: Str, start: Address, take dimensions: List<Dimension>) -> 
   View { name, start, dimensions, extent }
 }
 
-// Returns the byte that the indexes reach, or none if they aren't indexes of this view.
-fn View.byte_at(self, indexes: [Int]) -> Int? {
-  claim if result is some(reached) { @reaches(indexes, reached) }
-
-  if indexes.size != @dimensions.size { return none }
+fn View.byte_at(self, indexes: [Int]) -> Int {
+  proved require are_indexes(@dimensions, indexes)
+  claim @reaches(indexes, result)
 
   var byte: Int = @start
   for d, dimension in @dimensions {
     invariant byte
       == @start + range_list(0, d).sum(k => @dimensions[k].step * (indexes.get(k) else 0))
 
-    if not 0 <= indexes[d] < dimension.count { return none }
     byte += dimension.step * indexes[d]
   }
 
@@ -143,9 +140,8 @@ pub fn compare(first: View, second: View, work_limit: Int) -> Verdict {
     :solved(values) => {
       in_first = values[..first.dimensions.size]
       in_second = values[first.dimensions.size..]
-      byte = first.byte_at(in_first) else panic("the solution is outside the first view")
-      if second.byte_at(in_second) != byte { panic("the solution misses the second view") }
-      :clash(SharedByte { byte, first: in_first, second: in_second })
+      proof meet_at_solution(first, second, first.terms(1), second.terms(-1), in_first, in_second)
+      :clash(SharedByte { byte: first.byte_at(in_first), first: in_first, second: in_second })
     }
   }
 }

@@ -1,4 +1,5 @@
-// Why the search misses no solution. Here `values` is any choice of values, by position.
+// Why the search misses no solution, and finds no false one.
+// Here `values` is any choice of values, by position.
 part of equation
 
 spec fn Unknown.value_in(self, values: [Int]) -> Int { values.get(@position) else 0 }
@@ -15,6 +16,26 @@ spec fn never_adds_up(unknowns: [Unknown], target: Int) -> Bool {
   every values: List<Int> {
     if fits(unknowns, values) { total(unknowns, values) != target }
   }
+}
+
+// Each unknown has a position to itself, in a list of `size` values.
+spec fn have_own_positions(unknowns: [Unknown], size: Int) -> Bool {
+  every unknown in unknowns { unknown.position < size }
+    and unknowns.all_distinct(unknown => unknown.position)
+}
+
+spec fn only_changes(unknowns: [Unknown], was: [Int], now: [Int]) -> Bool {
+  now.size == was.size and every position in 0..now.size {
+    now[position] == was[position] or any unknown in unknowns { unknown.position == position }
+  }
+}
+
+// Solving the left group doesn't spoil the right group's solution.
+proof fn keeps_other_group(unknowns: [Unknown], at: Int, was: [Int], now: [Int]) {
+  require 0 <= at <= unknowns.size, have_own_positions(unknowns, was.size)
+  require only_changes(unknowns[..at], was, now)
+  claim every unknown in unknowns[at..] { unknown.value_in(now) == unknown.value_in(was) }
+  claim total(unknowns[at..], now) == total(unknowns[at..], was)
 }
 
 // `sums` has every sum that the unknowns can make.

@@ -1,4 +1,4 @@
-// Why a shared byte would be a solution of the two views' equation.
+// Why the bytes that two views share are just the solutions of their equation.
 part of views
 
 spec fn are_terms_of(terms: [Term], dimensions: [Dimension], sign: Int) -> Bool {
@@ -50,4 +50,23 @@ proof fn apart_without_solution(first: View, second: View, left: [Term], right: 
       sums_in_parts(left, right, in_first, in_second)
     }
   }
+}
+
+proof fn meet_at_solution(
+  first: View,
+  second: View,
+  left: [Term],
+  right: [Term],
+  in_first: [Int],
+  in_second: [Int],
+) {
+  require are_terms_of(left, first.dimensions, 1), are_terms_of(right, second.dimensions, -1)
+  require in_first.size == left.size
+  require equation.is_solution(left + right, in_first + in_second, second.start - first.start)
+  claim are_indexes(first.dimensions, in_first)
+  claim second.reaches(in_second, first.start + offset(first.dimensions, in_first))
+
+  sums_to_offset(left, first.dimensions, 1, in_first)
+  sums_to_offset(right, second.dimensions, -1, in_second)
+  sums_in_parts(left, right, in_first, in_second)
 }

@@ -10,8 +10,18 @@ pub spec fn Multiples.has(self, number: Int) -> Bool {
   @low <= number <= @high and number % @divisor == 0
 }
 
+pub spec fn Multiples.width(self) -> Int { @high - @low }
+
+// Both ranges include 0, and it's possible to count the numbers in the range of their sums.
+pub spec fn can_add(left: Multiples, right: Multiples) -> Bool {
+  left.low <= 0 <= left.high
+    and right.low <= 0 <= right.high
+    and left.width() + right.width() < Int.max_value()
+}
+
 // Describes the sums of one number from each set.
 pub fn Multiples.plus(self, other: Multiples) -> Multiples {
+  proved require can_add(self, other)
   claim every a: Int, b: Int {
     if @has(a) and other.has(b) { result.has(a + b) }
   }
@@ -28,7 +38,16 @@ pub data Progression { first: Int, gap: Positive, count: Int }
 
 const no_numbers = Progression { first: 0, gap: 1, count: 0 }
 
-pub fn Progression.at(self, position: Int) -> Int { @first + @gap * position }
+// The distance from its first number to its last fits in an Int, and so does the last.
+pub spec fn Progression.fits(self) -> Bool {
+  @count >= 0 and max(@first, 0) + @gap * (@count - 1) <= Int.max_value()
+}
+
+pub fn Progression.at(self, position: Int) -> Int {
+  proved require @fits() and 0 <= position < @count
+
+  @first + @gap * position
+}
 
 pub spec fn Progression.position_of(self, number: Int) -> Int { (number - @first) / @gap }
 
@@ -46,15 +65,22 @@ fn divisor_and_factor(a: Positive, b: Positive) -> (Positive, Int) {
 
   // For the proof: each of the pairs (a, b) and (divisor, next) can be made from the other.
   spec var of_b = (0, 1), to_a = (1, 0), to_b = (0, 1)
+
+  // The factors have opposite signs, and neither outgrows `b`.
+  spec var sign = 1
   while next > 0 {
     invariant divisor >= 1 and next >= 0
     invariant divisor == a * factor + b * of_b.0 and next == a * next_factor + b * of_b.1
     invariant a == to_a.0 * divisor + to_a.1 * next and b == to_b.0 * divisor + to_b.1 * next
+    invariant (sign == 1 and factor >= 0 >= next_factor)
+      or (sign == -1 and factor <= 0 <= next_factor)
+    invariant sign * (factor * next - next_factor * divisor) == b
 
     times = divisor / next
     spec of_b = (of_b.1, of_b.0 - times * of_b.1)
     spec to_a = (to_a.0 * times + to_a.1, to_a.0)
     spec to_b = (to_b.0 * times + to_b.1, to_b.0)
+    spec sign = -sign
     (divisor, next) = (next, divisor - times * next)
     (factor, next_factor) = (next_factor, factor - times * next_factor)
   }
@@ -65,9 +91,18 @@ fn divisor_and_factor(a: Positive, b: Positive) -> (Positive, Int) {
 // Finds the ways to split `target` into a number of `left` and a number of `right`. Each is given
 // as the `n` for which the left share is `n * left.divisor`.
 pub fn splits(left: Multiples, right: Multiples, target: Int) -> Progression {
+  proved require can_add(left, right)
+
   // No split is missed.
   claim every share: Int {
     if left.has(share) and right.has(target - share) { result.has(share / left.divisor) }
+  }
+
+  // Each one leaves both shares in range.
+  claim result.fits()
+  claim every position in 0..result.count {
+    share = (result.first + result.gap * position) * left.divisor
+    left.low <= share <= left.high and right.low <= target - share <= right.high
   }
 
   if target < left.low + right.low or target > left.high + right.high { return no_numbers }

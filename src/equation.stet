@@ -26,10 +26,16 @@ pub spec fn is_solution(terms: [Term], values: [Int], target: Int) -> Bool {
   are_in_bounds(terms, values) and sum_of(terms, values) == target
 }
 
+// The distance from the lowest sum of the terms to the highest.
+pub spec fn width_of(terms: [Term]) -> Int {
+  terms.sum(term => max(term.coefficient, -term.coefficient) * (term.count - 1))
+}
+
 // A term that can change the sum, and its position among the caller's terms.
 data Unknown { position: Size, coefficient: Int, count: Int } where coefficient != 0, count >= 2
 
 fn Unknown.sums(self) -> Multiples {
+  proved require @width() < Int.max_value()
   claim describes(result, [self])
 
   reach = @coefficient * (@count - 1)
@@ -43,7 +49,10 @@ data Cut { at: Size, divisor: Int, splits: Progression }
 // Returns the cut that leaves the fewest splits to try.
 fn best_cut(unknowns: [Unknown], target: Int) -> Cut {
   require unknowns.size >= 2
-  claim misses_nothing(result, unknowns, target)
+  proved require width(unknowns) < Int.max_value()
+  claim misses_nothing(result, unknowns, target) and has_small_shares(result, target)
+
+  proof parts_are_narrower(unknowns)
 
   // sums_from[i] describes the sums of unknowns[i..].
   var sums_from = unknowns.map(unknown => unknown.sums())
@@ -60,6 +69,7 @@ fn best_cut(unknowns: [Unknown], target: Int) -> Cut {
   proof cut_misses_nothing(best, unknowns, left, sums_from[1], target)
   for at in 2..unknowns.size {
     invariant describes(left, unknowns[..at - 1]) and misses_nothing(best, unknowns, target)
+    invariant has_small_shares(best, target)
 
     if best.splits.count == 0 { break }
     proof describes_both(left, unknowns[..at - 1], unknowns[at - 1].sums(), [unknowns[at - 1]])
@@ -77,6 +87,8 @@ fn best_cut(unknowns: [Unknown], target: Int) -> Cut {
 // The first tends to give indexes that are easy to read. But a group has few ways to make a sum
 // near the end of its range, so if that fails, the middle is far likelier to succeed than the next.
 fn position_for(turn: Int, count: Int) -> Int {
+  proved require 0 <= turn < count
+
   if turn == 0 { return 0 }
 
   half = count / 2
@@ -91,6 +103,7 @@ type Search { values: List<Int>, steps_left: Int }
 fn Search.find(edit self, unknowns: [Unknown], target: Int) -> Bool {
   max_depth 1000  // This protects the stack. Only a search of over 1,000 unknowns can reach it.
   proved require have_own_positions(unknowns, @values.size)
+  proved require width(unknowns) < Int.max_value() and target > Int.min_value()
   claim if succeeds and not result { never_adds_up(unknowns, target) }
   claim if succeeds and result {
     fits(unknowns, @values) and total(unknowns, @values) == target
@@ -110,6 +123,7 @@ fn Search.find(edit self, unknowns: [Unknown], target: Int) -> Bool {
   }
 
   cut = best_cut(unknowns, target)
+  proof parts_are_narrower(unknowns)
   for turn in 0..cut.splits.count {
     // Each split so far has failed in one of its groups. If they all do, there's no solution.
     invariant every done in 0..turn {
@@ -134,6 +148,8 @@ fn Search.find(edit self, unknowns: [Unknown], target: Int) -> Bool {
 
 // Returns the terms that can change the sum, with the largest coefficients first.
 fn unknowns_of(terms: [Term]) -> List<Unknown> {
+  proved require width_of(terms) < Int.max_value()
+  claim width(result) == width_of(terms)
   claim every values: List<Int> {
     if are_in_bounds(terms, values) {
       fits(result, values) and total(result, values) == sum_of(terms, values)
@@ -150,6 +166,7 @@ fn unknowns_of(terms: [Term]) -> List<Unknown> {
     }
 
     invariant have_own_positions(unknowns, terms.size)
+    invariant width(unknowns) == width_of(terms[..position])
 
     invariant every values: List<Int> {
       if are_in_bounds(terms, values) {
@@ -163,13 +180,14 @@ fn unknowns_of(terms: [Term]) -> List<Unknown> {
     }
   }
 
+  proof parts_are_narrower(unknowns)
   unknowns.sort_by(unknown => -unknown.coefficient.abs())
   unknowns
 }
 
-// Solves the equation in at most `work_limit` steps. The distance from the lowest sum of the terms
-// to the highest has to fit in an Int.
+// Solves the equation in at most `work_limit` steps.
 pub fn solve(terms: [Term], target: Int, work_limit: Int) -> Answer {
+  proved require width_of(terms) < Int.max_value() and target > Int.min_value()
   claim if result is :no_solution {
     every values: List<Int> { not is_solution(terms, values, target) }
   }

@@ -1,4 +1,6 @@
 // Strided views of the buffer, and whether two of them share a byte.
+must not panic
+
 import ./equation { Term }
 
 part proofs/views
@@ -33,6 +35,17 @@ spec fn covers(extent: Extent?, start: Int, dimensions: [Dimension]) -> Bool {
   }
 }
 
+spec fn width_of(dimensions: [Dimension]) -> Int {
+  dimensions.sum(dimension => max(dimension.step, -dimension.step) * (dimension.count - 1))
+}
+
+// A view that has an extent isn't empty, and its indexes move over no more than the buffer.
+spec fn is_bounded(extent: Extent?, dimensions: [Dimension]) -> Bool {
+  extent is none
+    or (every dimension in dimensions { dimension.count >= 1 }
+      and width_of(dimensions) <= last_byte)
+}
+
 // The indexes `i0, i1, …` reach the byte `start + i0 * step0 + i1 * step1 + …`.
 pub type View {
   pub readonly name: Text,
@@ -41,6 +54,7 @@ pub type View {
   extent: Extent?,  // This is none if the view is empty.
 }
   claim covers(@extent, @start, @dimensions)
+  claim is_bounded(@extent, @dimensions)
 
 pub spec fn View.reaches(self, indexes: [Int], byte: Int) -> Bool {
   are_indexes(@dimensions, indexes) and @start + offset(@dimensions, indexes) == byte
@@ -55,7 +69,9 @@ pub spec fn are_apart(first: View, second: View) -> Bool {
 pub type OutsideBuffer = below_first_byte | above_last_byte
 
 fn extent_of(start: Address, dimensions: [Dimension]) -> Extent? {
-  claim if succeeds { covers(result, start, dimensions) }
+  claim if succeeds {
+    covers(result, start, dimensions) and is_bounded(result, dimensions)
+  }
 
   if dimensions.any(dimension => dimension.count == 0) { return none }
 
@@ -68,6 +84,8 @@ fn extent_of(start: Address, dimensions: [Dimension]) -> Extent? {
           <= high
       }
     }
+
+    invariant high - low == width_of(dimensions[..at])
 
     reach = i128(dimension.step) * (dimension.count - 1)
     if low + reach < 0 { fail OutsideBuffer.below_first_byte }
@@ -92,6 +110,9 @@ fn View.byte_at(self, indexes: [Int]) -> Int {
     invariant byte
       == @start + range_list(0, d).sum(k => @dimensions[k].step * (indexes.get(k) else 0))
 
+    invariant max(byte - @start, @start - byte) <= width_of(@dimensions[..d])
+
+    prove width_of(@dimensions[..d + 1]) <= width_of(@dimensions)
     byte += dimension.step * indexes[d]
   }
 
@@ -115,9 +136,19 @@ pub spec fn Verdict.is_true_of(self, first: View, second: View) -> Bool {
 
 // Returns a term for each dimension of a view that isn't empty, with its step times `sign`.
 fn View.terms(self, sign: Int) -> List<Term> {
+  proved require @extent is not none and (sign == 1 or sign == -1)
+  claim equation.width_of(result) <= last_byte
   claim are_terms_of(result, @dimensions, sign)
 
-  @dimensions.map(dimension => Term { coefficient: sign * dimension.step, count: dimension.count })
+  var terms = List<Term>()
+  for d, dimension in @dimensions {
+    invariant are_terms_of(terms, @dimensions[..d], sign)
+    invariant equation.width_of(terms) == width_of(@dimensions[..d])
+
+    terms.push(Term { coefficient: sign * dimension.step, count: dimension.count })
+  }
+
+  terms
 }
 
 // Decides whether two views share a byte, in at most `work_limit` steps.

@@ -38,9 +38,38 @@ proof fn keeps_other_group(unknowns: [Unknown], at: Int, was: [Int], now: [Int])
   claim total(unknowns[at..], now) == total(unknowns[at..], was)
 }
 
-// `sums` has every sum that the unknowns can make.
+spec fn Unknown.width(self) -> Int {
+  claim result >= max(@coefficient, -@coefficient)
+
+  max(@coefficient, -@coefficient) * (@count - 1)
+}
+
+// The distance from the lowest sum of the unknowns to the highest.
+spec fn width(unknowns: [Unknown]) -> Int {
+  claim result >= 0
+
+  unknowns.sum(unknown => unknown.width())
+}
+
+proof fn parts_are_narrower(unknowns: [Unknown]) {
+  claim every unknown in unknowns { unknown.width() <= width(unknowns) }
+  claim every at in 0..=unknowns.size {
+    width(unknowns[..at]) + width(unknowns[at..]) == width(unknowns)
+  }
+}
+
+// Both groups' shares of each split fit in an Int, and can be negated.
+spec fn has_small_shares(cut: Cut, target: Int) -> Bool {
+  cut.splits.fits() and every position in 0..cut.splits.count {
+    share = (cut.splits.first + cut.splits.gap * position) * cut.divisor
+    Int.min_value() < share <= Int.max_value()
+      and Int.min_value() < target - share <= Int.max_value()
+  }
+}
+
+// `sums` has every sum that the unknowns can make, and its range is no wider than that takes.
 spec fn describes(sums: Multiples, unknowns: [Unknown]) -> Bool {
-  every values: List<Int> {
+  sums.low <= 0 <= sums.high and sums.width() == width(unknowns) and every values: List<Int> {
     if fits(unknowns, values) { sums.has(total(unknowns, values)) }
   }
 }
@@ -70,6 +99,8 @@ proof fn describes_both(
   right: [Unknown],
 ) {
   require describes(left_sums, left), describes(right_sums, right)
+  require width(left + right) < Int.max_value()
+  claim divisors.can_add(left_sums, right_sums)
   claim if left_sums.plus(right_sums) returns sums { describes(sums, left + right) }
 }
 

@@ -1,5 +1,5 @@
 // Arranges jobs into batches. A batch's jobs may run at once, after the batch before has ended.
-import ./jobs { Access, Clash, Job, is_listed }
+import ./jobs { Access, Clash, Job, have_known_views, is_listed }
 
 part proofs/batches
 
@@ -43,6 +43,7 @@ pub spec fn is_earliest(jobs: [Job], clashes: [Clash], placements: [Placement], 
 
 // Lists the views that each view clashes with.
 fn neighbors_of(view_count: Size, clashes: [Clash]) -> List<List<Size>> {
+  proved require every clash in clashes { max(clash.first, clash.second) < view_count }
   claim result.size == view_count and are_neighbors(result, clashes)
 
   var neighbors = List.filled(view_count, List<Size>())
@@ -73,6 +74,7 @@ fn later_of(known: Visit?, visit: Visit) -> Visit {
 
 // Returns the earliest batch that's after every visit that the job clashes with.
 fn place(job: Job, neighbors: [List<Size>], latest: [Latest]) -> Placement {
+  proved require job.has_known_views(neighbors.size) and can_follow(neighbors, latest)
   claim is_explained(result, job, neighbors, latest)
   claim every own in job.accesses {
     own.view < neighbors.size
@@ -93,6 +95,7 @@ fn place(job: Job, neighbors: [List<Size>], latest: [Latest]) -> Placement {
 }
 
 fn record(edit latest: [Latest], id: Size, job: Job, batch: Batch) {
+  proved require job.has_known_views(latest.size)
   claim only_adds(old latest, latest, id, job, batch)
   claim every access in job.accesses { is_recorded(latest, access, batch) }
 
@@ -106,6 +109,8 @@ fn record(edit latest: [Latest], id: Size, job: Job, batch: Batch) {
 
 // Returns a placement for each job. Every clash counts, whether it was found or left undecided.
 pub fn arrange(view_count: Size, jobs: [Job], clashes: [Clash]) -> List<Placement> {
+  proved require have_known_views(jobs, view_count)
+  proved require every clash in clashes { max(clash.first, clash.second) < view_count }
   claim result.size == jobs.size
   claim every id in 0..jobs.size { keeps_order(jobs, clashes, result, id) }
   claim every id in 0..jobs.size { is_earliest(jobs, clashes, result, id) }
@@ -114,6 +119,7 @@ pub fn arrange(view_count: Size, jobs: [Job], clashes: [Clash]) -> List<Placemen
   var latest = List.filled(view_count, Latest {}), placements = List<Placement>()
   for id, job in jobs {
     invariant placements.size == id and latest.size == view_count
+    invariant every done in 0..id { placements[done].batch <= done + 1 }
     invariant every done in 0..id { keeps_order(jobs, clashes, placements, done) }
     invariant every done in 0..id { is_earliest(jobs, clashes, placements, done) }
     invariant every done in 0..id {

@@ -2,7 +2,7 @@
 //
 //     view NAME start=BYTE DIMENSION=COUNT*STEP …  # a comment
 //     job NAME reads=VIEW,… writes=VIEW,…
-import ./jobs { Access, Job }
+import ./jobs { Access, Job, have_known_views }
 import ./views { Address, Count, Dimension, OutsideBuffer, Step, View, last_byte }
 
 pub type Input {
@@ -11,6 +11,8 @@ pub type Input {
   job_names: Set<Text> = Set(),
   view_ids: Map<Text, Size> = Map(),  // Each view's position in `views`, by its name.
 }
+  claim have_known_views(@jobs, @views.size)
+  claim every name, id in @view_ids { id < @views.size and @views[id].name == name }
 
 pub data BadLine { number: Int, message: Text }
 
@@ -19,7 +21,11 @@ type Problem { message: Text }
 
 fn problem(message: Str) -> Problem { Problem { message } }
 
-pub fn Input.find_view(self, name: Str) -> Size? { @view_ids.get(name) }
+pub fn Input.find_view(self, name: Str) -> Size? {
+  claim if result is some(id) { id < @views.size and @views[id].name == name }
+
+  @view_ids.get(name)
+}
 
 // These have a meaning in the input or the output.
 const punctuation = ascii_set("=,[]*;")
@@ -85,6 +91,10 @@ fn Input.add_view(edit self, take view: View) {
 
 // Reads a word such as `reads=raw,gains`.
 fn Input.parse_accesses(self, word: Str) -> List<Access> {
+  claim if succeeds {
+    every access in result { access.view < @views.size }
+  }
+
   (verb, some(names)) = word.cut('=') else fail not_an_access(word)
   if verb is not "reads" | "writes" { fail not_an_access(word) }
 
@@ -103,6 +113,8 @@ fn not_an_access(word: Str) -> Problem {
 }
 
 fn Input.parse_job(self, words: [Str]) -> Job {
+  claim if succeeds { result.has_known_views(@views.size) }
+
   name = words.first() else fail problem("expected job NAME")
   check_name(name)
 
@@ -113,6 +125,8 @@ fn Input.parse_job(self, words: [Str]) -> Job {
 }
 
 fn Input.add_job(edit self, take job: Job) {
+  proved require job.has_known_views(@views.size)
+
   if @job_names.has(job.name) { fail problem("there's already a job named '{job.name}'") }
   @job_names.add(job.name)
   @jobs.push(job)

@@ -8,6 +8,14 @@ pub data Access { view: Size, writes: Bool }
 
 pub data Job { name: Text, accesses: List<Access> }
 
+pub spec fn Job.has_known_views(self, view_count: Int) -> Bool {
+  every access in @accesses { access.view < view_count }
+}
+
+pub spec fn have_known_views(jobs: [Job], view_count: Int) -> Bool {
+  every job in jobs { job.has_known_views(view_count) }
+}
+
 // Two views that aren't known to be apart, of which one job writes one and another job uses the
 // other. They may be the same view.
 pub data Clash { first: Size, second: Size, verdict: Verdict }
@@ -85,6 +93,7 @@ spec fn is_counted(usages: [Usage], job: Int, access: Access) -> Bool {
 }
 
 fn usage_of(view_count: Size, jobs: [Job]) -> List<Usage> {
+  proved require have_known_views(jobs, view_count)
   claim result.size == view_count and are_real(result, jobs)
   claim every id, job in jobs {
     every access in job.accesses { is_counted(result, id, access) }
@@ -123,6 +132,7 @@ spec fn is_settled(
 
 // Compares each pair of views at most once, however many jobs use them.
 pub fn find_clashes(views: [View], jobs: [Job], work_limit: Int) -> List<Clash> {
+  proved require have_known_views(jobs, views.size)
   claim every clash in result { clash.is_true_of(views) }
   claim every clash in result {
     clash.verdict == compare(views[clash.first], views[clash.second], work_limit)

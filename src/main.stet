@@ -1,4 +1,6 @@
 // The command line. This is the only module that reads or prints.
+must not panic
+
 import cli
 import io
 import system
@@ -53,6 +55,8 @@ fn chosen_views(given: Input, names: [Text]) -> List<Size> {
 
 // Prints a line for each pair of the chosen views, and returns the exit code.
 fn run_compare(views: [View], ids: [Size], work_limit: Int) -> u8 {
+  proved require every id in ids { id < views.size }
+
   // The command only succeeds if no two of them share a byte.
   claim if succeeds and result == 0 { are_all_apart(views, ids, ids.size) }
 

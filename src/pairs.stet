@@ -18,6 +18,7 @@ pub fn compare_pairs<E>(
   work_limit: Int,
   handle: fn(View, View, Verdict) fails E,
 ) -> Bool {
+  proved require every id in ids { id < views.size }
   claim if succeeds and result { are_all_apart(views, ids, ids.size) }
 
   var is_clear = true

@@ -1,12 +1,13 @@
 // A plan is the clashes among some jobs, and the batches that follow from them.
 import ./batches { Placement, arrange, is_earliest, keeps_order }
-import ./jobs { Clash, Job, are_in_order, find_clashes }
+import ./jobs { Clash, Job, are_in_order, find_clashes, have_known_views }
 import ./views { View, are_apart, compare }
 
 // There's a placement for each job, in the jobs' order.
 pub data Plan { clashes: List<Clash>, placements: List<Placement> }
 
 pub fn make_plan(views: [View], jobs: [Job], work_limit: Int) -> Plan {
+  proved require have_known_views(jobs, views.size)
   claim terminates
 
   // Each clash is either undecided, or names indexes in both views that reach the same byte.

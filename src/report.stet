@@ -1,16 +1,20 @@
 // Words the results.
-import ./batches { Wait }
-import ./jobs { Access, Job }
+import ./batches { Wait, is_earliest }
+import ./jobs { Access, Job, have_known_views }
 import ./plans { Plan }
 import ./views { Verdict, View }
 
 // Names one byte of a view, as in `raw[time=3, antenna=0]`.
 fn indexed(view: View, indexes: [Int]) -> Text {
+  proved require indexes.size == view.dimensions.size
+
   parts = List.filled_by(indexes.size, d => "{view.dimensions[d].name}={indexes[d]}")
   "{view.name}[{parts.join(", ")}]"
 }
 
 pub fn verdict_line(first: View, second: View, verdict: Verdict) -> Text {
+  proved require verdict.is_true_of(first, second)  // So nothing false can be printed.
+
   match verdict {
     :apart => "apart: {first.name} and {second.name}\n"
     :undecided => "undecided: {first.name} and {second.name} are treated as clashing\n"
@@ -20,10 +24,17 @@ pub fn verdict_line(first: View, second: View, verdict: Verdict) -> Text {
 }
 
 fn access_text(views: [View], access: Access) -> Text {
+  proved require access.view < views.size
+
   "{if access.writes { "writes" } else { "reads" }} {views[access.view].name}"
 }
 
 fn job_line(views: [View], jobs: [Job], id: Size, wait: Wait?) -> Text {
+  proved require id < jobs.size
+  proved require if wait is some(why) {
+    why.job < jobs.size and max(why.theirs.view, why.own.view) < views.size
+  }
+
   Wait { job, theirs, own } = wait else return "  {jobs[id].name}\n"
   cause = "{jobs[job].name} {access_text(views, theirs)}"
   "  {jobs[id].name} ({access_text(views, own)} after {cause})\n"
@@ -31,6 +42,10 @@ fn job_line(views: [View], jobs: [Job], id: Size, wait: Wait?) -> Text {
 
 // Prints the clashes, and then each batch with its jobs in their original order.
 pub fn print_plan<E>(views: [View], jobs: [Job], plan: Plan, print: fn([u8]) fails E) {
+  proved require have_known_views(jobs, views.size) and plan.placements.size == jobs.size
+  proved require every clash in plan.clashes { clash.is_true_of(views) }
+  proved require every id in 0..jobs.size { is_earliest(jobs, plan.clashes, plan.placements, id) }
+
   for clash in plan.clashes {
     print(verdict_line(views[clash.first], views[clash.second], clash.verdict))
   }

@@ -1,6 +1,4 @@
 // Strided views of the buffer, and whether two of them share a byte.
-must not panic
-
 import ./equation { Term }
 
 part proofs/views

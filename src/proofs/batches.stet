@@ -11,6 +11,16 @@ spec fn batch_of(visit: Visit?) -> Int {
   if visit is some(known) { known.batch } else { 0 }
 }
 
+// Every neighbor has its latest visits, and there's a batch number after each of those.
+spec fn can_follow(neighbors: [List<Size>], latest: [Latest]) -> Bool {
+  every views in neighbors {
+    every view in views { view < latest.size }
+  }
+    and every known in latest {
+      max(batch_of(known.use), batch_of(known.write)) < Int.max_value()
+    }
+}
+
 // An access `own` in this batch comes after every visit to `view` that it would have to wait for.
 spec fn is_after(batch: Int, own: Access, view: Size, latest: [Latest]) -> Bool {
   view < latest.size and batch > batch_of(latest[view].blocker_of(own))

@@ -4,6 +4,7 @@
 // its common divisor, within a known range, which leaves only some ways to split the target between
 // the groups. The search takes the cut with the fewest splits, and tries each on both groups. In a
 // buffer whose axes nest, some cut has only one or two splits, however large the counts are.
+import cost
 import ./divisors { Multiples, Progression, splits }
 
 part proofs/equation
@@ -50,6 +51,7 @@ data Cut { at: Size, divisor: Int, splits: Progression }
 fn best_cut(unknowns: [Unknown], target: Int) -> Cut {
   require unknowns.size >= 2
   proved require width(unknowns) < Int.max_value()
+  claim cost.steps() <= 400 * unknowns.size
   claim misses_nothing(result, unknowns, target) and has_small_shares(result, target)
 
   proof parts_are_narrower(unknowns)
@@ -111,6 +113,11 @@ fn Search.find(edit self, unknowns: [Unknown], target: Int) -> Bool {
 
   claim only_changes(unknowns, old @values, @values)
 
+  // The steps pay for all the work, with a little to spare for the caller's loop.
+  claim min(old @steps_left, 0) <= @steps_left <= old @steps_left
+  claim cost.steps() + (if succeeds and unknowns.size > 0 { 10 } else { 0 })
+    <= 500 * (old @steps_left - @steps_left)
+
   if @steps_left < unknowns.size { fail OutOfWork {} }
   @steps_left -= unknowns.size
 
@@ -131,6 +138,7 @@ fn Search.find(edit self, unknowns: [Unknown], target: Int) -> Bool {
     }
 
     invariant only_changes(unknowns, old @values, @values)
+    invariant @steps_left >= 0 and cost.steps() + 20 <= 500 * (old @steps_left - @steps_left)
 
     share = cut.splits.at(position_for(turn, cut.splits.count)) * cut.divisor
     if not @find(unknowns[cut.at..], target - share) { continue }
@@ -149,6 +157,7 @@ fn Search.find(edit self, unknowns: [Unknown], target: Int) -> Bool {
 // Returns the terms that can change the sum, with the largest coefficients first.
 fn unknowns_of(terms: [Term]) -> List<Unknown> {
   proved require width_of(terms) < Int.max_value()
+  claim cost.steps() <= 500 * (terms.size + 1)
   claim width(result) == width_of(terms)
   claim every values: List<Int> {
     if are_in_bounds(terms, values) {
@@ -188,6 +197,7 @@ fn unknowns_of(terms: [Term]) -> List<Unknown> {
 // Solves the equation in at most `work_limit` steps.
 pub fn solve(terms: [Term], target: Int, work_limit: Int) -> Answer {
   proved require width_of(terms) < Int.max_value() and target > Int.min_value()
+  claim cost.steps() <= 500 * max(work_limit, 0) + 600 * (terms.size + 1)
   claim if result is :no_solution {
     every values: List<Int> { not is_solution(terms, values, target) }
   }

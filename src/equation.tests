@@ -84,6 +84,31 @@ test "the search stops at the work limit" {
   expect solve(terms, 10, 4) == :solved([1, 1])
 }
 
+// Returns the lowest work limit that decides the equation.
+fn steps_for(pairs: [(Int, Int)], target: Int) -> Int {
+  var steps = 0
+  while solve(terms_of(pairs), target, steps) == :undecided { steps += 1 }
+  steps
+}
+
+test steps_for {
+  [(7, 100)], 0                       => 0  // The views start at the same byte.
+  [(7, 100)], 14                      => 1
+  [(7, 100), (0, 100), (5, 1)], 14    => 1   // Two of these can't change the sum.
+  [(6, 10), (4, 10), (2, 10)], 21     => 3   // The common divisor leaves no split.
+  [(100, 10), (10, 10), (1, 10)], 345 => 8   // 3, then 2 for the right group, and 1 for each alone.
+  [(10, 4), (7, 4), (3, 4)], 19       => 10  // The same, after 2 for a split that fails.
+  [(10, 4), (7, 4), (3, 4)], 22       => 9   // 3, and 2 for each of three splits that fail.
+}
+
+test "the work limit only chooses between one answer and none" (pairs: Terms, target: Target) {
+  terms = pairs.map(((coefficient, count)) => Term { coefficient, count })
+  steps = steps_for(terms.map(term => (term.coefficient, term.count)), target)
+  for work_limit in steps..steps + 10 {
+    expect solve(terms, target, work_limit) == solve(terms, target, plenty)
+  }
+}
+
 test "nested axes take few steps, however large they are" {
   // Every 7th and every 3rd of a billion rows of 4,096 bytes, and 2,048 bytes of each row.
   terms = terms_of([(7 * 4096, 142_857_142), (1, 2048), (-3 * 4096, 333_333_333), (-1, 2048)])

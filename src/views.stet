@@ -1,4 +1,5 @@
 // Strided views of the buffer, and whether two of them share a byte.
+import cost
 import ./equation { Term }
 
 part proofs/views
@@ -152,6 +153,11 @@ fn View.terms(self, sign: Int) -> List<Term> {
 // Decides whether two views share a byte, in at most `work_limit` steps.
 pub fn compare(first: View, second: View, work_limit: Int) -> Verdict {
   claim result.is_true_of(first, second)
+
+  // The real work depends on the limit and the number of dimensions, and not on counts or steps.
+  // It's measured here in iterations of loops, and not by the search's own counter.
+  claim cost.steps()
+    <= 500 * max(work_limit, 0) + 700 * (first.dimensions.size + second.dimensions.size + 1)
 
   first_extent = first.extent else return :apart
   second_extent = second.extent else return :apart

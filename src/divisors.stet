@@ -108,13 +108,15 @@ pub fn splits(left: Multiples, right: Multiples, target: Int) -> Progression {
     if left.has(share) and right.has(target - share) { result.has(share / left.divisor) }
   }
 
-  // Each one leaves both shares in range.
+  // Each one is real.
   claim result.fits()
   claim cost.steps() <= 130
   claim every position in 0..result.count {
     share = (result.first + result.gap * position) * left.divisor
-    left.low <= share <= left.high and right.low <= target - share <= right.high
+    left.has(share) and right.has(target - share)
   }
+
+  claim result.count <= left.width() / left.divisor + 1
 
   if target < left.low + right.low or target > left.high + right.high { return no_numbers }
 
@@ -144,5 +146,6 @@ pub fn splits(left: Multiples, right: Multiples, target: Int) -> Progression {
   skipped = Int((solution - least).floor_mod(gap))
   if skipped > most - least { return no_numbers }
 
+  proof are_solutions(left.divisor, right.divisor, divisor, factor, target, least + skipped)
   Progression { first: least + skipped, gap, count: (most - least - skipped) / gap + 1 }
 }

@@ -7,7 +7,7 @@
 import cost
 import ./divisors { Multiples, Progression, splits }
 
-part proofs/equation
+part proofs/deciding, proofs/equation
 
 // Stands for `coefficient * x`, where `0 <= x < count`.
 pub data Term { coefficient: Int, count: Int } where count >= 1
@@ -32,12 +32,20 @@ pub spec fn width_of(terms: [Term]) -> Int {
   terms.sum(term => max(term.coefficient, -term.coefficient) * (term.count - 1))
 }
 
+// A work limit that's enough for `size` terms, if no cut leaves over `most_splits` splits to try.
+pub spec fn enough_steps(size: Int, most_splits: Int) -> Int {
+  if size <= 1 { size } else { 2 * size * (most_splits + 1).power(size - 2) }
+}
+
 // A term that can change the sum, and its position among the caller's terms.
 data Unknown { position: Size, coefficient: Int, count: Int } where coefficient != 0, count >= 2
 
 fn Unknown.sums(self) -> Multiples {
   proved require @width() < Int.max_value()
   claim describes(result, [self])
+  claim every sum: Int {
+    if result.has(sum) { @can_make(sum) }
+  }
 
   reach = @coefficient * (@count - 1)
   Multiples { divisor: @coefficient.abs(), low: min(reach, 0), high: max(reach, 0) }
@@ -51,6 +59,11 @@ data Cut { at: Size, divisor: Int, splits: Progression }
 fn best_cut(unknowns: [Unknown], target: Int) -> Cut {
   require unknowns.size >= 2
   proved require width(unknowns) < Int.max_value()
+  claim every most: Int {
+    if has_good_cut(unknowns, most) { result.splits.count <= most }
+  }
+
+  claim if unknowns.size == 2 { is_exact(result, unknowns, target) }
   claim cost.steps() <= 400 * unknowns.size
   claim misses_nothing(result, unknowns, target) and has_small_shares(result, target)
 
@@ -59,6 +72,7 @@ fn best_cut(unknowns: [Unknown], target: Int) -> Cut {
   // sums_from[i] describes the sums of unknowns[i..].
   var sums_from = unknowns.map(unknown => unknown.sums())
   for i in reverse 1..unknowns.size - 1 {
+    invariant sums_from[unknowns.size - 1] == unknowns[unknowns.size - 1].sums()
     invariant every j in i..unknowns.size { describes(sums_from[j], unknowns[j..]) }
     invariant every j in 0..i { describes(sums_from[j], [unknowns[j]]) }
 
@@ -69,9 +83,15 @@ fn best_cut(unknowns: [Unknown], target: Int) -> Cut {
   var left = unknowns[0].sums()
   var best = Cut { at: 1, divisor: left.divisor, splits: splits(left, sums_from[1], target) }
   proof cut_misses_nothing(best, unknowns, left, sums_from[1], target)
+  prove if best.splits.count > 0 {
+    share = (best.splits.first + best.splits.gap * 0) * left.divisor
+    left.has(share) and sums_from[1].has(target - share)
+  }
+
   for at in 2..unknowns.size {
     invariant describes(left, unknowns[..at - 1]) and misses_nothing(best, unknowns, target)
-    invariant has_small_shares(best, target)
+    invariant has_small_shares(best, target) and best.splits.count <= unknowns[0].count
+    invariant if unknowns.size == 2 { is_exact(best, unknowns, target) }
 
     if best.splits.count == 0 { break }
     proof describes_both(left, unknowns[..at - 1], unknowns[at - 1].sums(), [unknowns[at - 1]])
@@ -97,13 +117,17 @@ fn position_for(turn: Int, count: Int) -> Int {
   if turn < count - half { turn + half } else { count - turn }
 }
 
+// This protects the stack. Only a search of more unknowns than this can reach it.
+pub const max_levels = 1000
+
+type Levels = Int where 0 <= it <= max_levels
 type OutOfWork {}
 type Search { values: List<Int>, steps_left: Int }
 
 // Looks for values of `unknowns` that add up to `target`, and writes them into `values` if there
 // are some. That takes a step for each unknown, besides the steps that the two groups take.
-fn Search.find(edit self, unknowns: [Unknown], target: Int) -> Bool {
-  max_depth 1000  // This protects the stack. Only a search of over 1,000 unknowns can reach it.
+fn Search.find(edit self, unknowns: [Unknown], target: Int, levels_left: Levels) -> Bool {
+  decreases levels_left
   proved require have_own_positions(unknowns, @values.size)
   proved require width(unknowns) < Int.max_value() and target > Int.min_value()
   claim if succeeds and not result { never_adds_up(unknowns, target) }
@@ -118,7 +142,18 @@ fn Search.find(edit self, unknowns: [Unknown], target: Int) -> Bool {
   claim cost.steps() + (if succeeds and unknowns.size > 0 { 10 } else { 0 })
     <= 500 * (old @steps_left - @steps_left)
 
-  if @steps_left < unknowns.size { fail OutOfWork {} }
+  // It only gives up for want of steps or levels.
+  claim if unknowns is [only] and only.can_make(target) and succeeds { result }
+  claim every most: Int {
+    if is_easy(unknowns, most) {
+      old @steps_left - @steps_left <= enough_steps(unknowns.size, most)
+        and (succeeds
+          or old @steps_left < enough_steps(unknowns.size, most)
+          or levels_left < max(unknowns.size, 1))
+    }
+  }
+
+  if @steps_left < unknowns.size or levels_left == 0 { fail OutOfWork {} }
   @steps_left -= unknowns.size
 
   if unknowns.is_empty() { return target == 0 }
@@ -139,17 +174,25 @@ fn Search.find(edit self, unknowns: [Unknown], target: Int) -> Bool {
 
     invariant only_changes(unknowns, old @values, @values)
     invariant @steps_left >= 0 and cost.steps() + 20 <= 500 * (old @steps_left - @steps_left)
+    invariant if unknowns.size == 2 { turn == 0 }
+    invariant every most: Int {
+      if is_easy(unknowns, most) {
+        old @steps_left - @steps_left <= steps_after(turn, unknowns.size, cut.at, most)
+      }
+    }
 
+    proof is_within_budget(unknowns, cut, turn)
     share = cut.splits.at(position_for(turn, cut.splits.count)) * cut.divisor
-    if not @find(unknowns[cut.at..], target - share) { continue }
+    if not @find(unknowns[cut.at..], target - share, levels_left - 1) { continue }
 
     spec halfway = @values
-    if @find(unknowns[..cut.at], share) {
+    if @find(unknowns[..cut.at], share, levels_left - 1) {
       proof keeps_other_group(unknowns, cut.at, halfway, @values)
       return true
     }
   }
 
+  proof is_within_budget(unknowns, cut, cut.splits.count)
   proof all_ruled_out(cut, unknowns, target)
   false
 }
@@ -165,7 +208,7 @@ fn unknowns_of(terms: [Term]) -> List<Unknown> {
     }
   }
 
-  claim have_own_positions(result, terms.size)
+  claim have_own_positions(result, terms.size) and result.size <= terms.size
   claim every unknown in result { unknown.count == terms[unknown.position].count }
 
   var unknowns = List<Unknown>()
@@ -202,12 +245,23 @@ pub fn solve(terms: [Term], target: Int, work_limit: Int) -> Answer {
     every values: List<Int> { not is_solution(terms, values, target) }
   }
 
+  claim every most: Int {
+    if 1 <= most
+        and terms.size <= max_levels
+        and work_limit >= enough_steps(terms.size, most)
+        and every term in terms { term.count <= most } {
+      result is not :undecided
+    }
+  }
+
   claim if result is :solved(values) { is_solution(terms, values, target) }
 
   var search = Search { values: List.filled(terms.size, 0), steps_left: work_limit }
   if target == 0 { return :solved(search.values) }
 
-  is_solved = search.find(unknowns_of(terms), target) catch _ { return :undecided }
+  unknowns = unknowns_of(terms)
+  proof small_counts_are_enough(terms, unknowns)
+  is_solved = search.find(unknowns, target, max_levels) catch _ { return :undecided }
   prove if is_solved { are_in_bounds(terms, search.values) }
   if is_solved { :solved(search.values) } else { :no_solution }
 }

@@ -122,6 +122,13 @@ test "a search that's too deep for the stack is undecided" {
   expect solve(terms, 1100, Int.max_value()) == :undecided
 }
 
+test "a search may go just 1,000 levels deep" {
+  set_time_limit(120s)
+  terms = List.filled(1001, Term { coefficient: 1, count: 2 })
+  expect solve(terms[..1000], 1000, Int.max_value()) == :solved(List.filled(1000, 1))
+  expect solve(terms, 1001, Int.max_value()) == :undecided
+}
+
 test "every split is tried once" {
   count = each(0..10)
   expect List.filled_by(count, turn => position_for(turn, count)).sorted()

@@ -154,10 +154,20 @@ fn View.terms(self, sign: Int) -> List<Term> {
 pub fn compare(first: View, second: View, work_limit: Int) -> Verdict {
   claim result.is_true_of(first, second)
 
+  // It's decided if the limit is high enough for the number of dimensions and the largest count.
+  spec dimensions = first.dimensions + second.dimensions
+  claim every most: Int {
+    if most >= 1
+        and every dimension in dimensions { dimension.count <= most }
+        and dimensions.size <= equation.max_levels
+        and work_limit >= equation.enough_steps(dimensions.size, most) {
+      result is not :undecided
+    }
+  }
+
   // The real work depends on the limit and the number of dimensions, and not on counts or steps.
   // It's measured here in iterations of loops, and not by the search's own counter.
-  claim cost.steps()
-    <= 500 * max(work_limit, 0) + 700 * (first.dimensions.size + second.dimensions.size + 1)
+  claim cost.steps() <= 500 * max(work_limit, 0) + 700 * (dimensions.size + 1)
 
   first_extent = first.extent else return :apart
   second_extent = second.extent else return :apart

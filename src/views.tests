@@ -96,6 +96,14 @@ test "an empty view touches nothing, even itself" {
   expect compare(view_of(0, [(10, 1)]), empty, plenty) == :apart
 }
 
+test "views that are empty, start together or lie in separate ranges take no steps" {
+  even = view_of(10, [(5, 2)])
+  expect compare(even, view_of(12, [(0, 1)]), 0) == :apart
+  expect compare(even, view_of(19, [(5, 2)]), 0) == :apart
+  expect compare(even, view_of(9, [(5, -2)]), 0) == :apart
+  expect_clash(even, view_of(10, [(3, -3)]), 0)
+}
+
 test "a view may reach both ends of the buffer, and no further" {
   forward = view_of(0, [(last_byte + 1, 1)])
   backward = view_of(last_byte, [(last_byte + 1, -1)])

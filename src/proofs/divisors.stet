@@ -23,3 +23,17 @@ proof fn solves_congruence(a: Int, b: Int, divisor: Int, factor: Int, share: Int
   multiple_divides(divisor, small_a * n + small_b * m)
   prove small_a * factor - 1 == small_b * k
 }
+
+// The converse: every `n` that's right modulo `b / divisor` leaves a multiple of `b`.
+proof fn are_solutions(a: Int, b: Int, divisor: Int, factor: Int, target: Int, first: Int) {
+  require a > 0, b > 0, divisor > 0, a % divisor == 0, b % divisor == 0, target % divisor == 0
+  require (a * factor - divisor) % b == 0
+  require (factor * (target / divisor) - first) % (b / divisor) == 0
+  claim every position: Int { (target - (first + b / divisor * position) * a) % b == 0 }
+
+  k = (a * factor - divisor) / b
+  j = (factor * (target / divisor) - first) / (b / divisor)
+  prove every position: Int { (target - (first + b / divisor * position) * a) % b == 0 } by {
+    multiple_divides(b, a / divisor * (j - position) - k * (target / divisor))
+  }
+}

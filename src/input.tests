@@ -1,4 +1,7 @@
-import ./model { reads, writes }
+import random
+import ./model { busy_world, reads, writes }
+import ./printed { input_text }
+import ./slices { any_array }
 
 fn error_in(text: Str) -> Text {
   _ = parse(text) catch e { return "{e.number}: {e.message}" }
@@ -53,6 +56,17 @@ test "jobs are read in order, with all that they read and write" {
     Job { name: "x", accesses: [writes(1), reads(0), reads(1), writes(0)] },
     Job { name: "a", accesses: [] },
   ]
+}
+
+test "what's written out reads back the same, however large its numbers are" {
+  var rng = random.new(6)
+  for _ in 0..300 {
+    (small_views, jobs) = busy_world(edit rng)
+    views = small_views + [any_array(edit rng).any_slice(edit rng).view]
+    input = parse(input_text(views, jobs))
+    expect input.views == views
+    expect input.jobs == jobs
+  }
 }
 
 test "a malformed job is refused, with its line" {

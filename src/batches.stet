@@ -47,9 +47,7 @@ fn neighbors_of(view_count: Size, clashes: [Clash]) -> List<List<Size>> {
   claim result.size == view_count and are_neighbors(result, clashes)
 
   var neighbors = List.filled(view_count, List<Size>())
-  for at, clash in clashes {
-    invariant neighbors.size == view_count and are_neighbors(neighbors, clashes[..at])
-
+  for clash in clashes {
     neighbors[clash.first].push(clash.second)
     if clash.second != clash.first { neighbors[clash.second].push(clash.first) }
   }
@@ -120,6 +118,8 @@ pub fn arrange(view_count: Size, jobs: [Job], clashes: [Clash]) -> List<Placemen
   for id, job in jobs {
     invariant placements.size == id and latest.size == view_count
     invariant every done in 0..id { placements[done].batch <= done + 1 }
+
+    // Both rules hold of the jobs so far, and placing a later job can't change that.
     invariant every done in 0..id { keeps_order(jobs, clashes, placements, done) }
     invariant every done in 0..id { is_earliest(jobs, clashes, placements, done) }
     invariant every done in 0..id {

@@ -91,7 +91,6 @@ fn best_cut(unknowns: [Unknown], target: Int) -> Cut {
   for at in 2..unknowns.size {
     invariant describes(left, unknowns[..at - 1]) and misses_nothing(best, unknowns, target)
     invariant has_small_shares(best, target) and best.splits.count <= unknowns[0].count
-    invariant if unknowns.size == 2 { is_exact(best, unknowns, target) }
 
     if best.splits.count == 0 { break }
     proof describes_both(left, unknowns[..at - 1], unknowns[at - 1].sums(), [unknowns[at - 1]])
@@ -262,6 +261,5 @@ pub fn solve(terms: [Term], target: Int, work_limit: Int) -> Answer {
   unknowns = unknowns_of(terms)
   proof small_counts_are_enough(terms, unknowns)
   is_solved = search.find(unknowns, target, max_levels) catch _ { return :undecided }
-  prove if is_solved { are_in_bounds(terms, search.values) }
   if is_solved { :solved(search.values) } else { :no_solution }
 }

@@ -161,6 +161,8 @@ pub fn find_clashes(views: [View], jobs: [Job], work_limit: Int) -> List<Clash> 
       invariant every clash in clashes { comes_before(clash, first, second) }
 
       if not is_contested(usages[first], usages[second]) { continue }
+
+      // Either view may be the one that's written.
       proof two_jobs_are_real(jobs, usages[first].writers, first, usages[second].users, second)
       proof two_jobs_are_real(jobs, usages[second].writers, second, usages[first].users, first)
       verdict = compare(views[first], views[second], work_limit)

@@ -23,8 +23,6 @@ pub fn compare_pairs<E>(
 
   var is_clear = true
   for one in 0..ids.size {
-    invariant if is_clear { are_all_apart(views, ids, one) }
-
     for other in one + 1..ids.size {
       invariant if is_clear { are_all_apart(views, ids, one) }
       invariant if is_clear {

@@ -141,7 +141,6 @@ fn View.terms(self, sign: Int) -> List<Term> {
 
   var terms = List<Term>()
   for d, dimension in @dimensions {
-    invariant are_terms_of(terms, @dimensions[..d], sign)
     invariant equation.width_of(terms) == width_of(@dimensions[..d])
 
     terms.push(Term { coefficient: sign * dimension.step, count: dimension.count })

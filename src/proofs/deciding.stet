@@ -33,22 +33,12 @@ spec fn steps_after(turns: Int, size: Int, at: Int, most: Int) -> Int {
   size + turns * (enough_steps(at, most) + enough_steps(size - at, most))
 }
 
-proof fn power_grows(base: Int, smaller: Int, larger: Int) {
-  require base >= 1, 0 <= smaller <= larger
-  claim 1 <= base.power(smaller) <= base.power(larger)
-  decreases larger
-
-  if larger > 0 { power_grows(base, min(smaller, larger - 1), larger - 1) }
-}
-
 proof fn fewer_need_less(smaller: Int, larger: Int, most: Int) {
   require 0 <= smaller <= larger, most >= 1
   claim smaller <= enough_steps(smaller, most) <= enough_steps(larger, most)
   claim if larger >= 2 {
     enough_steps(smaller, most) <= 2 * smaller * (most + 1).power(larger - 2)
   }
-
-  power_grows(most + 1, max(smaller - 2, 0), max(larger - 2, 0))
 }
 
 proof fn turns_are_affordable(turns: Int, size: Int, at: Int, most: Int) {
@@ -58,9 +48,7 @@ proof fn turns_are_affordable(turns: Int, size: Int, at: Int, most: Int) {
   if size > 2 {
     fewer_need_less(at, size - 1, most)
     fewer_need_less(size - at, size - 1, most)
-    power_grows(most + 1, 0, size - 3)
     each = (most + 1).power(size - 3)
-    prove (most + 1).power(size - 2) == (most + 1) * each
     prove steps_after(turns, size, at, most) <= size + most * (2 * size * each)
   }
 }

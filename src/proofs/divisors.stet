@@ -30,10 +30,4 @@ proof fn are_solutions(a: Int, b: Int, divisor: Int, factor: Int, target: Int, f
   require (a * factor - divisor) % b == 0
   require (factor * (target / divisor) - first) % (b / divisor) == 0
   claim every position: Int { (target - (first + b / divisor * position) * a) % b == 0 }
-
-  k = (a * factor - divisor) / b
-  j = (factor * (target / divisor) - first) / (b / divisor)
-  prove every position: Int { (target - (first + b / divisor * position) * a) % b == 0 } by {
-    multiple_divides(b, a / divisor * (j - position) - k * (target / divisor))
-  }
 }

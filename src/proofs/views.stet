@@ -66,6 +66,7 @@ proof fn meet_at_solution(
   claim are_indexes(first.dimensions, in_first)
   claim second.reaches(in_second, first.start + offset(first.dimensions, in_first))
 
+  // The equation's sum is the first view's offset less the second's.
   sums_to_offset(left, first.dimensions, 1, in_first)
   sums_to_offset(right, second.dimensions, -1, in_second)
   sums_in_parts(left, right, in_first, in_second)

@@ -47,3 +47,14 @@ END
 "$PROGRAM" plan hard > out
 expect_same "the hard pair" "$(head -n 1 out)" "undecided: a and b are treated as clashing"
 expect_same "the hard pair's batches" "$(grep -c '^batch' out)" 2
+
+# The deepest search that's allowed has to fit on the real stack, and one level more is undecided.
+compare_deep() {
+  awk -v n="$1" 'BEGIN {
+    printf "view deep start=0"
+    for (d = 0; d < n; d++) printf " d%d=2*1", d
+    print "\nview last start=" n
+  }' | "$PROGRAM" compare - --work-limit 1000000 | cut -d: -f1
+}
+expect_same "1,000 levels" "$(compare_deep 1000)" "clash at byte 1000"
+expect_same "1,001 levels" "$(compare_deep 1001)" "undecided"

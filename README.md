@@ -56,17 +56,40 @@ mistake in the input or the command line, and 3 if the output couldn't be writte
 
 ## What's proved, and what isn't
 
-Proved, for any views, jobs and work limit:
+Proved of comparing two views, for any views and work limit:
 
 - Two views that are called apart share no byte.
+- A clash's indexes are within both views, and reach the byte that it names.
+- The work stays in proportion to the limit, however large the views are. With a limit of N and n
+  dimensions between the two views, it's at most 500N + 700(n + 1) loop iterations, as Stet counts
+  them. That doesn't bound the time.
+- A pair is decided if the limit is high enough. For 2 to 1,000 dimensions between the two views,
+  with counts of at most c, 2n(c + 1)^(n - 2) steps will do. So the default decides any two views of
+  one dimension each, and two views of two dimensions each if no count is over 110.
+- `compare` only succeeds if no two of the views that it picked share a byte.
+
+Proved of a plan, for any views, jobs and work limit:
+
 - If two jobs share a byte and either writes it, the one that's listed first gets an earlier batch.
-  They keep their order across an undecided pair too.
-- Every job gets one batch, the earliest that the plan's clashes and undecided pairs allow.
+  They keep their order across each pair that the plan lists as undecided, too.
+- Every job gets one batch, the earliest that the plan's clashes and undecided pairs allow. A job
+  that waits is given a reason: an earlier job, in the batch just before, and a pair from that list
+  that the two use, with at least one of them writing.
+- That list has a pair of views only if one job writes one and another job uses the other. It has
+  the pair once, in the views' order, with the clash or the `undecided` that comparing them gives.
 - Making a plan always ends.
 
-Checked on every call: a clash's indexes are within both views, and reach the byte that it names.
-If they weren't, the program would stop with a panic and not print that clash.
+Proved of the whole program: no input makes it panic, so no arithmetic overflows and no index is out
+of range. It can still run out of memory. No rule above rests on a check at run time. The proofs
+take the standard library's claims as given.
 
-Only tested: that pairs get decided at all, and within the work limit; that the plan lists no clash
-that no two jobs care about; that no arithmetic overflows, which would also be a panic; and reading
-the input and printing the results. The tests compare the answers with a model that lists every byte.
+The proofs start from the views and jobs that were read, and stop before the results become text.
+These are only tested:
+
+- **Reading the input,** and picking the views that `compare` names. Generated views and jobs are
+  written as text, and have to read back the same.
+- **Printing, and the exit codes otherwise.** Generated text goes through the whole command. Every
+  clash, batch, reason and exit code is checked against a model that lists every byte.
+- **That large slices of one array get decided.** The proved bound is far too loose to show it.
+  20,000 generated pairs, from arrays of up to 6 axes, each get the right answer within 100 steps.
+- **The exact number of steps** that a search takes, and the default limit of 100,000.

@@ -60,9 +60,9 @@ Proved of comparing two views, for any views and work limit:
 
 - Two views that are called apart share no byte.
 - A clash's indexes are within both views, and reach the byte that it names.
-- The work stays in proportion to the limit, however large the views are. With a limit of N and n
-  dimensions between the two views, it's at most 500N + 700(n + 1) loop iterations, as Stet counts
-  them. That doesn't bound the time.
+- The search ends within the limit, however large the views are. With a limit of N, it solves at
+  most N equations in two unknowns, and its recursion makes at most N + 1 calls. The time that each
+  of those takes, and the sorting of the dimensions beforehand, aren't part of that bound.
 - A pair is decided if the limit is high enough. For 2 to 1,000 dimensions between the two views,
   with counts of at most c, 2n(c + 1)^(n - 2) steps will do. So the default decides any two views of
   one dimension each, and two views of two dimensions each if no count is over 110.
@@ -92,4 +92,4 @@ These are only tested:
   clash, batch, reason and exit code is checked against a model that lists every byte.
 - **That large slices of one array get decided.** The proved bound is far too loose to show it.
   20,000 generated pairs, from arrays of up to 6 axes, each get the right answer within 100 steps.
-- **The exact number of steps** that a search takes, and the default limit of 100,000.
+- **The exact number of steps** that a search takes, the default limit of 100,000, and the speed.

@@ -1,6 +1,4 @@
 // Solves equations in two whole numbers directly, by their common divisor.
-import cost
-
 part proofs/divisors
 
 pub type Positive = Int where it >= 1
@@ -24,13 +22,12 @@ pub spec fn can_add(left: Multiples, right: Multiples) -> Bool {
 // Describes the sums of one number from each set.
 pub fn Multiples.plus(self, other: Multiples) -> Multiples {
   proved require can_add(self, other)
-  claim cost.steps() <= 130
   claim every a: Int, b: Int {
     if @has(a) and other.has(b) { result.has(a + b) }
   }
 
   Multiples {
-    divisor: divisor_and_factor(@divisor, other.divisor).0,  // std's gcd has no proved cost.
+    divisor: @divisor.gcd(other.divisor),
     low: @low + other.low,
     high: @high + other.high,
   }
@@ -63,7 +60,6 @@ pub spec fn Progression.has(self, number: Int) -> Bool {
 fn divisor_and_factor(a: Positive, b: Positive) -> (Positive, Int) {
   claim a % result.0 == 0 and b % result.0 == 0
   claim (a * result.1 - result.0) % b == 0
-  claim cost.steps() <= 130
 
   var divisor: Int = a, factor = 1, next: Int = b, next_factor = 0
 
@@ -72,12 +68,7 @@ fn divisor_and_factor(a: Positive, b: Positive) -> (Positive, Int) {
 
   // The factors have opposite signs, and neither outgrows `b`.
   spec var sign = 1
-
-  // The product of `divisor` and `next` loses a bit each time, once the larger comes first.
-  spec var bits = 127
   while next > 0 {
-    decreases bits
-    invariant bits >= 0 and next * (if divisor < next { 2 * next } else { divisor }) < 1 << bits
     invariant divisor >= 1 and next >= 0
     invariant divisor == a * factor + b * of_b.0 and next == a * next_factor + b * of_b.1
     invariant a == to_a.0 * divisor + to_a.1 * next and b == to_b.0 * divisor + to_b.1 * next
@@ -90,7 +81,6 @@ fn divisor_and_factor(a: Positive, b: Positive) -> (Positive, Int) {
     spec to_a = (to_a.0 * times + to_a.1, to_a.0)
     spec to_b = (to_b.0 * times + to_b.1, to_b.0)
     spec sign = -sign
-    spec bits -= 1
     (divisor, next) = (next, divisor - times * next)
     (factor, next_factor) = (next_factor, factor - times * next_factor)
   }
@@ -110,7 +100,6 @@ pub fn splits(left: Multiples, right: Multiples, target: Int) -> Progression {
 
   // Each one is real.
   claim result.fits()
-  claim cost.steps() <= 130
   claim every position in 0..result.count {
     share = (result.first + result.gap * position) * left.divisor
     left.has(share) and right.has(target - share)

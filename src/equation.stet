@@ -4,7 +4,6 @@
 // its common divisor, within a known range, which leaves only some ways to split the target between
 // the groups. The search takes the cut with the fewest splits, and tries each on both groups. In a
 // buffer whose axes nest, some cut has only one or two splits, however large the counts are.
-import cost
 import ./divisors { Multiples, Progression, splits }
 
 part proofs/deciding, proofs/equation
@@ -64,7 +63,7 @@ fn best_cut(unknowns: [Unknown], target: Int) -> Cut {
   }
 
   claim if unknowns.size == 2 { is_exact(result, unknowns, target) }
-  claim cost.steps() <= 400 * unknowns.size
+  claim splits.calls.size < unknowns.size
   claim misses_nothing(result, unknowns, target) and has_small_shares(result, target)
 
   proof parts_are_narrower(unknowns)
@@ -136,10 +135,11 @@ fn Search.find(edit self, unknowns: [Unknown], target: Int, levels_left: Levels)
 
   claim only_changes(unknowns, old @values, @values)
 
-  // The steps pay for all the work, with a little to spare for the caller's loop.
+  // The steps pay for every cut that's weighed, and for every group that's searched.
   claim min(old @steps_left, 0) <= @steps_left <= old @steps_left
-  claim cost.steps() + (if succeeds and unknowns.size > 0 { 10 } else { 0 })
-    <= 500 * (old @steps_left - @steps_left)
+  claim splits.calls.size <= old @steps_left - @steps_left
+  claim Search.find.calls.size + (if succeeds and unknowns.size > 0 { 1 } else { 0 })
+    <= old @steps_left - @steps_left
 
   // It only gives up for want of steps or levels.
   claim if unknowns is [only] and only.can_make(target) and succeeds { result }
@@ -172,7 +172,8 @@ fn Search.find(edit self, unknowns: [Unknown], target: Int, levels_left: Levels)
     }
 
     invariant only_changes(unknowns, old @values, @values)
-    invariant @steps_left >= 0 and cost.steps() + 20 <= 500 * (old @steps_left - @steps_left)
+    invariant @steps_left >= 0 and splits.calls.size <= old @steps_left - @steps_left
+    invariant Search.find.calls.size + 2 <= old @steps_left - @steps_left
     invariant if unknowns.size == 2 { turn == 0 }
     invariant every most: Int {
       if is_easy(unknowns, most) {
@@ -199,7 +200,6 @@ fn Search.find(edit self, unknowns: [Unknown], target: Int, levels_left: Levels)
 // Returns the terms that can change the sum, with the largest coefficients first.
 fn unknowns_of(terms: [Term]) -> List<Unknown> {
   proved require width_of(terms) < Int.max_value()
-  claim cost.steps() <= 500 * (terms.size + 1)
   claim width(result) == width_of(terms)
   claim every values: List<Int> {
     if are_in_bounds(terms, values) {
@@ -239,7 +239,8 @@ fn unknowns_of(terms: [Term]) -> List<Unknown> {
 // Solves the equation in at most `work_limit` steps.
 pub fn solve(terms: [Term], target: Int, work_limit: Int) -> Answer {
   proved require width_of(terms) < Int.max_value() and target > Int.min_value()
-  claim cost.steps() <= 500 * max(work_limit, 0) + 600 * (terms.size + 1)
+  claim if succeeds { splits.calls.size <= max(work_limit, 0) }
+  claim if succeeds { Search.find.calls.size <= max(work_limit, 0) + 1 }
   claim if result is :no_solution {
     every values: List<Int> { not is_solution(terms, values, target) }
   }

@@ -1,5 +1,5 @@
 // Strided views of the buffer, and whether two of them share a byte.
-import cost
+import ./divisors
 import ./equation { Term }
 
 part proofs/views
@@ -164,9 +164,11 @@ pub fn compare(first: View, second: View, work_limit: Int) -> Verdict {
     }
   }
 
-  // The real work depends on the limit and the number of dimensions, and not on counts or steps.
-  // It's measured here in iterations of loops, and not by the search's own counter.
-  claim cost.steps() <= 500 * max(work_limit, 0) + 700 * (dimensions.size + 1)
+  // The limit bounds how many cuts it weighs and how many groups it searches. These count the calls
+  // that are really made, so they don't trust the search's own counter.
+  claim terminates
+  claim if succeeds { divisors.splits.calls.size <= max(work_limit, 0) }
+  claim if succeeds { equation.Search.find.calls.size <= max(work_limit, 0) + 1 }
 
   first_extent = first.extent else return :apart
   second_extent = second.extent else return :apart

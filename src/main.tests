@@ -198,6 +198,15 @@ test "bad input is refused before anything is printed" with scenarios {
   })
 }
 
+test "a # in a job's name doesn't hide what the job writes" with scenarios {
+  input = "view raw start=0\njob fill#1 writes=raw\njob sum#1 reads=raw"
+  with_tool(() => {
+    result = run_command("plan -", input)
+    expect result is CommandResult { exit_code: 2, stdout: "", .. }
+    expect result.stderr.starts_with("overlap: line 2: 'fill#1' can't be a name")
+  })
+}
+
 test "a bad command line is refused" with scenarios {
   arguments = each("", "compare", "compare antennas even", "compare antennas --work-limit -1")
   with_tool(() => {

@@ -80,3 +80,31 @@ test "a malformed job is refused, with its line" {
   expect error_in(two_views + "job x {word}")
     == "3: expected reads=VIEW,... or writes=VIEW,..., but got '{word}'"
 }
+
+// Counts the views, dimensions, jobs, reads and writes.
+fn declared_in(input: Input) -> List<Int> {
+  [
+    input.views.size,
+    input.views.sum(view => view.dimensions.size),
+    input.jobs.size,
+    input.jobs.sum(job => job.accesses.count(access => not access.writes)),
+    input.jobs.sum(job => job.accesses.count(access => access.writes)),
+  ]
+}
+
+// Whatever is left unread can't clash, so it would pass for safe.
+fn expect_refused_or_all_read(text: Str, declared: [Int]) {
+  input = parse(text) catch _ { return }
+  expect declared_in(input) == declared
+}
+
+test "a stray character in a word never hides a part of the input" {
+  text = two_views + "view c start=16 t=10*2 byte=2*1\njob fill reads=a,b writes=c\njob sum reads=c"
+  expect declared_in(parse(text)) == [3, 2, 2, 3, 1]
+
+  stray = Char(each(u8(0)..128))
+  for at in 1..=text.size {
+    if text[at - 1].is_space() { continue }
+    expect_refused_or_all_read("{text[..at]}{stray}{text[at..]}", [3, 2, 2, 3, 1])
+  }
+}

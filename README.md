@@ -43,7 +43,8 @@ before has ended. A job that has to wait gives one reason why.
 - **Indexes reach one byte.** For 8-byte elements, add the dimension `byte=8*1`.
 - `job NAME reads=VIEW,... writes=VIEW,...` declares a job, below the views that it uses. List the
   jobs in the order in which they'd run one at a time.
-- `#` starts a comment. A FILE of `-` is standard input.
+- `#` starts a comment, at the start of a line or after a space.
+- A FILE of `-` is standard input.
 
 ## The work limit and exit codes
 

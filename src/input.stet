@@ -28,12 +28,12 @@ pub fn Input.find_view(self, name: Str) -> Size? {
 }
 
 // These have a meaning in the input or the output.
-const punctuation = ascii_set("=,[]*;")
+const punctuation = ascii_set("#=,[]*;")
 
 fn check_name(name: Str) {
   if name.is_empty() { fail problem("a name is missing") }
   if name.find_in(punctuation) is not none or name.chars.any(c => c.is_unsafe_to_print()) {
-    fail problem("'{name}' can't be a name: names have no control characters, nor any of =,[]*;")
+    fail problem("'{name}' can't be a name: names have no control characters, nor any of #=,[]*;")
   }
 }
 
@@ -132,9 +132,16 @@ fn Input.add_job(edit self, take job: Job) {
   @jobs.push(job)
 }
 
+// A # only starts a comment at the start of a word, so that a name like `fill#1` is refused, and
+// doesn't hide the rest of its line.
+fn words_before_comment(line: Str) -> List<Str> {
+  var words = line.words().list()
+  if words.find_where(word => word.starts_with("#")) is some(comment) { words.truncate(comment) }
+  words
+}
+
 fn Input.add_line(edit self, line: Str) {
-  (declaration, _comment) = line.cut('#')
-  words = declaration.words().list()
+  words = words_before_comment(line)
   match words.first() else return {
     "view" => @add_view(parse_view(words[1..]))
     "job" => @add_job(@parse_job(words[1..]))

@@ -22,6 +22,12 @@ test "views are read, around comments, blank lines and CR LF" {
   expect input.find_view("b") is none
 }
 
+test "a word that starts with # starts a comment" {
+  comment = each("#", " #writes=b", "\t## writes=b#")
+  expect parse("{comment}\n{two_views}job x reads=a {comment}").jobs
+    == [Job { name: "x", accesses: [reads(0)] }]
+}
+
 test "a malformed view is refused, with its line" {
   expect error_in("\nview") == "2: expected view NAME start=BYTE"
   expect error_in("view a t=1*1") == "1: expected start=BYTE, but got 't=1*1'"

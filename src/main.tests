@@ -207,6 +207,13 @@ test "a # in a job's name doesn't hide what the job writes" with scenarios {
   })
 }
 
+test "a comment doesn't hide the views of a file whose lines end with CR" with scenarios {
+  input = "# These clash.\rview a start=0\rview b start=0\r"
+  with_tool(() => {
+    expect run_command("compare -", input) == refused("line 1: lines have to end with LF or CR LF")
+  })
+}
+
 test "a bad command line is refused" with scenarios {
   arguments = each("", "compare", "compare antennas even", "compare antennas --work-limit -1")
   with_tool(() => {

@@ -114,3 +114,18 @@ test "a stray character in a word never hides a part of the input" {
     expect_refused_or_all_read("{text[..at]}{stray}{text[at..]}", [3, 2, 2, 3, 1])
   }
 }
+
+test "a comment never hides the next line, whatever ends its own" {
+  // These are all that Unicode counts as the end of a line, and two mixtures.
+  ending =
+    each("\n", "\r\n", "\r", "\u{b}", "\u{c}", "\u{85}", "\u{2028}", "\u{2029}", "\r\r\n", "\n\r")
+  lines = ["# Views", "view a start=0 t=2*1 # one", "job x writes=a #", "job y reads=a # two", ""]
+  if ending.has('\n') {
+    expect declared_in(parse(lines.join(ending))) == [1, 1, 2, 1, 1]
+  }
+
+  for at in 1..lines.size {
+    text = lines[..at].join("\n") + ending + lines[at..].join("\n")
+    expect_refused_or_all_read(text, [1, 1, 2, 1, 1])
+  }
+}

@@ -30,4 +30,6 @@
 - No two views, no two jobs and no two dimensions of a view may have the same name. A name has no
   spaces or control characters, and none of `#=,[]*;`.
 - A job may leave out `reads=` and `writes=`, or repeat them.
+- Lines end with LF or CR LF. Any other line ending within a line, such as a lone CR, is refused,
+  even in a comment.
 - The first mistake in the input is reported with its line, and nothing else is printed.

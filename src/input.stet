@@ -140,7 +140,16 @@ fn words_before_comment(line: Str) -> List<Str> {
   words
 }
 
+// Unicode's line endings, other than LF. A comment would run on past one, over the next line.
+fn is_other_line_ending(c: Char) -> Bool {
+  c is '\r' | '\u{b}' | '\u{c}' | '\u{85}' | '\u{2028}' | '\u{2029}'
+}
+
 fn Input.add_line(edit self, line: Str) {
+  if line.trim().chars.any(c => is_other_line_ending(c)) {
+    fail problem("lines have to end with LF or CR LF")
+  }
+
   words = words_before_comment(line)
   match words.first() else return {
     "view" => @add_view(parse_view(words[1..]))

@@ -40,6 +40,13 @@ test "a malformed view is refused, with its line" {
   expect error_in("slice a") == "1: expected 'view' or 'job', but got 'slice'"
 }
 
+test "a name can't have a space of any kind" {
+  space = each("\u{a0}", "\u{2009}", "\u{202f}", "\u{3000}")
+  expect error_in("view a{space} start=0").starts_with("1: 'a{space}' can't be a name")
+  expect error_in("view a start=0 {space}t=1*1").starts_with("1: '{space}t' can't be a name")
+  expect error_in("job x{space}writes{space}a").contains("can't be a name")
+}
+
 test "numbers that are out of range are refused" {
   start = each("-1", "4611686018427387904", "99999999999999999999", "1.5", "")
   expect error_in("view a start={start}")

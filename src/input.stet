@@ -32,8 +32,9 @@ const punctuation = ascii_set("#=,[]*;")
 
 fn check_name(name: Str) {
   if name.is_empty() { fail problem("a name is missing") }
-  if name.find_in(punctuation) is not none or name.chars.any(c => c.is_unsafe_to_print()) {
-    fail problem("'{name}' can't be a name: names have no control characters, nor any of #=,[]*;")
+  if name.find_in(punctuation) is not none
+      or name.chars.any(c => c.is_space() or c.is_unsafe_to_print()) {
+    fail problem("'{name}' can't be a name: names have no spaces, control characters or #=,[]*;")
   }
 }
 

@@ -214,6 +214,13 @@ test "a comment doesn't hide the views of a file whose lines end with CR" with s
   })
 }
 
+test "a byte that isn't UTF-8 is reported with its line" with scenarios {
+  input = concat(["view a start=0\n# Die l", [0xea], "er is in Latin-1.\n"])
+  with_tool(() => {
+    expect run_command("plan -", input) == refused("line 2: this isn't UTF-8")
+  })
+}
+
 test "a bad command line is refused" with scenarios {
   arguments = each("", "compare", "compare antennas even", "compare antennas --work-limit -1")
   with_tool(() => {

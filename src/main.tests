@@ -188,6 +188,19 @@ test "damaged input is planned or refused" (position: u16, new_byte: u8?) with s
   })
 }
 
+test "any damage is reported with its line, ahead of a later mistake" with scenarios {
+  damage = concat([" =", [each(0, '\r', '#', '=', 0x80, 0xc3, 0xff)], "x"])
+  lines = (antennas + job_lines).lines()
+  with_tool(() => {
+    for at, line in lines {
+      before = lines[..at].map(earlier => "{earlier}\n").join("")
+      result = run_command("plan -", input: concat([before, line, damage, "\n", damage]))
+      expect result is CommandResult { exit_code: 2, stdout: "", .. }
+      expect result.stderr.starts_with("overlap: line {at + 1}: ")
+    }
+  })
+}
+
 test "bad input is refused before anything is printed" with scenarios {
   with_tool(() => {
     expect run_command("compare x") == refused("\"x\": no such file or folder")

@@ -146,7 +146,8 @@ fn is_other_line_ending(c: Char) -> Bool {
   c is '\r' | '\u{b}' | '\u{c}' | '\u{85}' | '\u{2028}' | '\u{2029}'
 }
 
-fn Input.add_line(edit self, line: Str) {
+fn Input.add_line(edit self, bytes: [u8]) {
+  line = bytes.utf8() else fail problem("this isn't UTF-8")
   if line.trim().chars.any(c => is_other_line_ending(c)) {
     fail problem("lines have to end with LF or CR LF")
   }
@@ -159,9 +160,11 @@ fn Input.add_line(edit self, line: Str) {
   }
 }
 
-pub fn parse(text: Str) -> Input {
+const byte_order_mark = "\u{feff}"
+
+pub fn parse(bytes: [u8]) -> Input {
   var input = Input {}
-  for index, line in text.lines() {
+  for index, line in (bytes.strip_prefix(byte_order_mark) else bytes).lines() {
     input.add_line(line) catch Problem { message } { fail BadLine { number: index + 1, message } }
   }
 

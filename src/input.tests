@@ -22,6 +22,10 @@ test "views are read, around comments, blank lines and CR LF" {
   expect input.find_view("b") is none
 }
 
+test "a byte order mark at the start is skipped" {
+  expect parse("\u{feff}{two_views}").views == parse(two_views).views
+}
+
 test "a word that starts with # starts a comment" {
   comment = each("#", " #writes=b", "\t## writes=b#")
   expect parse("{comment}\n{two_views}job x reads=a {comment}").jobs

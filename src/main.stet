@@ -33,8 +33,7 @@ type Refusal { message: Text }
 
 fn read_input(file: cli.FileOrDash) -> Input {
   bytes = io.reader_or_stdin(file.path()).read_all() catch e { fail Refusal { message: "{e}" } }
-  text = bytes.utf8() else fail Refusal { message: "the input isn't UTF-8" }
-  input.parse(text) catch BadLine { number, message } {
+  input.parse(bytes) catch BadLine { number, message } {
     fail Refusal { message: "line {number}: {message}" }
   }
 }

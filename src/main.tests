@@ -205,7 +205,7 @@ test "bad input is refused before anything is printed" with scenarios {
   with_tool(() => {
     expect run_command("compare x") == refused("\"x\": no such file or folder")
     expect run_command("compare antennas even odd x") == refused("there's no view named 'x'")
-    expect run_command("compare -", input: [0xff]) == refused("the input isn't UTF-8")
+    expect run_command("compare -", input: [0xff]) == refused("line 1: this isn't UTF-8")
     expect run_command("compare -", input: "\nview a")
       == refused("line 2: expected view NAME start=BYTE")
   })

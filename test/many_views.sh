@@ -21,3 +21,25 @@ awk 'BEGIN {
 plan times
 expect_same "the times' headings" "$(grep -v '^  ' out)" "batch 1"
 expect_same "the times' jobs" "$(grep -c '^  ' out)" 400000
+
+# Views of 8 bytes are declared a given stride apart. One job writes each, and a last job
+# reads them all. If there's a shape, each comes with a view of that shape that no job uses.
+plan_layout() {
+  awk -v stride="$2" -v shape="$3" 'BEGIN {
+    print "view all start=0 byte=3200000*1"
+    for (v = 0; v < 400000; v++) {
+      print "view v" v " start=" v * stride % 400000 * 8 " byte=8*1"
+      if (shape != "") print "view unused" v " start=0 " shape
+      print "job j" v " writes=v" v
+    }
+    print "job sum reads=all"
+  }' > "$1"
+  plan "$1"
+  expect_same "the clashes of $1" "$(grep -c '^clash' out)" 400000
+  expect_same "the last clash of $1" "$(sed -n '400000s/.* and //p' out)" "v399999[byte=0]"
+  expect_same "the last batch of $1" "$(tail -n 2 out | head -n 1)" "batch 2"
+}
+plan_layout forward 1 ""
+plan_layout backward 399999 ""
+plan_layout scattered 123457 ""
+plan_layout beside_unused_views 1 "byte=3200000*1"

@@ -50,7 +50,11 @@ before has ended. A job that has to wait gives one reason why.
 
 `--work-limit N` gives each pair of views N steps: 100,000 by default, or about 10 ms. Slices of one
 array usually take a few dozen. A pair that needs more is printed as `undecided`, and is treated as
-clashing. Views are compared in pairs, so 4,096 interleaved views take a second or two.
+clashing.
+
+`plan` only pairs views whose ranges meet, from their lowest byte to their highest. So 400,000 views
+of separate times take about a second. Interleaved views all meet, so their time grows with the
+square of their number: a second or two for 4,096, and about 20 seconds for 16,384.
 
 The exit code is 0 for success, 1 if `compare` finds a pair that clashes or is undecided, 2 for a
 mistake in the input or the command line, and 3 if the output couldn't be written.

@@ -1,4 +1,5 @@
 // Jobs, and the clashes between the views that they use.
+import ./ranges { Range, sorted_ranges }
 import ./views { Verdict, View, are_apart, compare }
 
 part proofs/jobs
@@ -116,21 +117,32 @@ fn is_contested(first: Usage, second: Usage) -> Bool {
   has_two_jobs(first.writers, second.users) or has_two_jobs(first.users, second.writers)
 }
 
+// The two views don't matter to the order of the jobs, or are apart, or are among the clashes.
 spec fn is_settled(
   views: [View],
   usages: [Usage],
   clashes: [Clash],
-  first: Int,
-  second: Int,
+  one: Size,
+  other: Size,
 ) -> Bool {
-  0 <= first <= second < views.size
+  max(one, other) < views.size
     and usages.size == views.size
-    and (not is_contested(usages[first], usages[second])
-      or are_apart(views[first], views[second])
-      or is_listed(clashes, first, second))
+    and (not is_contested(usages[one], usages[other])
+      or are_apart(views[one], views[other])
+      or is_listed(clashes, one, other))
 }
 
-// Compares each pair of views at most once, however many jobs use them.
+// The clash is between two of the ranges, and their pair comes before that of `at` and `next`.
+spec fn is_passed(clash: Clash, ranges: [Range], at: Int, next: Int) -> Bool {
+  any i in 0..ranges.size, j in i..ranges.size {
+    (i < at or (i == at and j < next))
+      and clash.first == min(ranges[i].view, ranges[j].view)
+      and clash.second == max(ranges[i].view, ranges[j].view)
+  }
+}
+
+// Compares each pair of views at most once, however many jobs use them. It never comes to a pair
+// whose ranges don't meet.
 pub fn find_clashes(views: [View], jobs: [Job], work_limit: Int) -> List<Clash> {
   proved require have_known_views(jobs, views.size)
   claim every clash in result { clash.is_true_of(views) }
@@ -153,13 +165,25 @@ pub fn find_clashes(views: [View], jobs: [Job], work_limit: Int) -> List<Clash> 
   }
 
   usages = usage_of(views.size, jobs)
+  ranges = sorted_ranges(views, usages.map(usage => usage.users is not :nobody))
   var clashes = List<Clash>()
-  for first in 0..views.size {
-    for second in first..views.size {
-      invariant every v in 0..first, w in v..views.size { is_settled(views, usages, clashes, v, w) }
-      invariant every w in first..second { is_settled(views, usages, clashes, first, w) }
-      invariant every clash in clashes { comes_before(clash, first, second) }
+  for at, lower in ranges {
+    for next in at..ranges.size {
+      invariant every i in 0..at, j in i..ranges.size {
+        is_settled(views, usages, clashes, ranges[i].view, ranges[j].view)
+      }
 
+      invariant every j in at..next {
+        is_settled(views, usages, clashes, lower.view, ranges[j].view)
+      }
+
+      invariant every clash in clashes { is_passed(clash, ranges, at, next) }
+      invariant clashes.all_distinct(clash => (clash.first, clash.second))
+
+      higher = ranges[next]
+      if higher.low > lower.high { break }  // The rest start higher still.
+
+      (first, second) = (min(lower.view, higher.view), max(lower.view, higher.view))
       if not is_contested(usages[first], usages[second]) { continue }
 
       // Either view may be the one that's written.
@@ -170,5 +194,6 @@ pub fn find_clashes(views: [View], jobs: [Job], work_limit: Int) -> List<Clash> 
     }
   }
 
+  clashes.sort_by(clash => (clash.first, clash.second))
   clashes
 }

@@ -24,7 +24,7 @@ pub spec fn offset(dimensions: [Dimension], indexes: [Int]) -> Int {
 }
 
 // The lowest and the highest byte that a view reaches.
-data Extent { low: Address, high: Address }
+pub data Extent { low: Address, high: Address }
 
 spec fn covers(extent: Extent?, start: Int, dimensions: [Dimension]) -> Bool {
   every indexes: List<Int> {
@@ -50,7 +50,7 @@ pub type View {
   pub readonly name: Text,
   pub readonly start: Address,
   pub readonly dimensions: List<Dimension>,
-  extent: Extent?,  // This is none if the view is empty.
+  pub readonly extent: Extent?,  // This is none if the view is empty.
 }
   claim covers(@extent, @start, @dimensions)
   claim is_bounded(@extent, @dimensions)

@@ -83,6 +83,9 @@ fn run(options: Options) -> u8 {
 }
 
 fn main() -> u8 {
+  // Once views are being compared, nothing but that comparison's success makes the command succeed.
+  claim if result == 0 and run_compare called { run_compare returned 0 }
+
   options = cli.read<Options>("overlap") catch e { return cli.report(e) }
   run(options) catch e {
     match e {

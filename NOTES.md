@@ -6,6 +6,11 @@
   `byte=8*1`. Someone who leaves that out is only told about each element's first byte.
 - **How large can the buffer be?** SPEC.md only says "huge". Bytes are numbered from 0 to 2^62 - 1,
   and a view that reaches outside those is refused.
+- **How many interleaved views can there be?** SPEC.md gives no number. `plan` compares every two
+  views whose ranges meet, if one is written. That takes about 20 seconds for 16,384 interleaved
+  views, so one for each of 64 antennas in each of 4,096 channels would take some 90 minutes. If
+  that's a real input, the views could be sorted by where they lie within a step that they share,
+  too. That would also decide some pairs that a low work limit now leaves undecided.
 
 ## Rules that must always hold
 1. Two views are never called apart if they share a byte.
@@ -30,6 +35,8 @@
 - No two views, no two jobs and no two dimensions of a view may have the same name. A name has no
   spaces or control characters, and none of `#=,[]*;`.
 - A job may leave out `reads=` and `writes=`, or repeat them.
+- A `#` inside a word doesn't start a comment, so `byte=8*1#note` is refused.
+- The input has to be UTF-8, even in comments. A byte order mark at its start is skipped.
 - Lines end with LF or CR LF. Any other line ending within a line, such as a lone CR, is refused,
   even in a comment.
 - The first mistake in the input is reported with its line, and nothing else is printed.

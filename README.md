@@ -35,6 +35,7 @@ before has ended. A job that has to wait gives one reason why.
     clash at byte 1382784: outer[time=0, channel=2700, antenna=0, byte=0] and hydrogen[time=0, channel=0, antenna=48, byte=0]
 
 `compare FILE [VIEWS...]` tries each pair of the named views, or of all of them, and ignores the jobs.
+Put `--` before the names if one may start with `-`, or a view named `-h` would just print the help.
 
 ## The input
 
@@ -57,7 +58,8 @@ of separate times take about a second. Interleaved views all meet, so their time
 square of their number: a second or two for 4,096, and about 20 seconds for 16,384.
 
 The exit code is 0 for success, 1 if `compare` finds a pair that clashes or is undecided, 2 for a
-mistake in the input or the command line, and 3 if the output couldn't be written.
+mistake in the input or the command line, and 3 if the output couldn't be written. If a pipe's reader
+goes away, as with `| head`, the command ends quietly with 141.
 
 ## What's proved, and what isn't
 
@@ -92,7 +94,8 @@ The proofs start from the views and jobs that were read, and stop before the res
 These are only tested:
 
 - **Reading the input,** and picking the views that `compare` names. Generated views and jobs are
-  written as text, and have to read back the same.
+  written as text, and have to read back the same. With a stray character in a word, or an odd line
+  ending, an input has to be refused or be read whole.
 - **Printing, and the exit codes otherwise.** Generated text goes through the whole command. Every
   clash, batch, reason and exit code is checked against a model that lists every byte.
 - **That large slices of one array get decided.** The proved bound is far too loose to show it.

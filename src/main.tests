@@ -59,6 +59,13 @@ test "compare exits with 1 wherever the pair that isn't apart comes" with scenar
   })
 }
 
+test "compare takes a name that looks like an option after --" with scenarios {
+  with_tool(() => {
+    expect run_command("compare - -- a -h", input: "view a start=0\nview -h start=0")
+      == CommandResult { exit_code: 1, stdout: "clash at byte 0: a[] and -h[]\n" }
+  })
+}
+
 const job_lines = """
 
   job fill_odd  writes=odd

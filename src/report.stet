@@ -13,7 +13,7 @@ fn indexed(view: View, indexes: [Int]) -> Text {
 }
 
 pub fn verdict_line(first: View, second: View, verdict: Verdict) -> Text {
-  proved require verdict.is_true_of(first, second)  // So nothing false can be printed.
+  proved require verdict.is_true_of(first, second)  // Its wording is only tested.
 
   match verdict {
     :apart => "apart: {first.name} and {second.name}\n"

@@ -119,8 +119,10 @@ pub fn arrange(view_count: Size, jobs: [Job], clashes: [Clash]) -> List<Placemen
     invariant placements.size == id and latest.size == view_count
     invariant every done in 0..id { placements[done].batch <= done + 1 }
 
-    // Both rules hold of the jobs so far, and placing a later job can't change that.
+    // The jobs so far keep their order, and placing a later job can't change that.
     invariant every done in 0..id { keeps_order(jobs, clashes, placements, done) }
+
+    // Nor can it make an earlier batch possible for one of them.
     invariant every done in 0..id { is_earliest(jobs, clashes, placements, done) }
     invariant every done in 0..id {
       every access in jobs[done].accesses { is_recorded(latest, access, placements[done].batch) }

@@ -1,7 +1,10 @@
 // Reads the input, which declares one view or one job on each line:
 //
 //     view NAME start=BYTE DIMENSION=COUNT*STEP …  # a comment
+//     array NAME start=BYTE element=SIZE AXIS=COUNT AXIS=COUNT*STEP …
 //     job NAME reads=VIEW,… writes=VIEW,…
+import ./arrays { Array, BadArray, DeclaredAxis, byte_axis }
+import ./divisors { Positive }
 import ./jobs { Access, Job, have_known_views }
 import ./views { Address, Count, Dimension, OutsideBuffer, Step, View, last_byte }
 
@@ -84,6 +87,58 @@ fn parse_view(words: [Str]) -> View {
   }
 }
 
+fn parse_positive(what: Str, digits: Str) -> Positive {
+  if digits.to_int() is some(number) and Positive.of(number) is some(positive) { return positive }
+  fail problem("the {what} '{digits}' has to be a whole number from 1 to {Int.max_value()}")
+}
+
+fn parse_element(word: Str) -> Positive {
+  digits =
+    word.strip_prefix("element=") else fail problem("expected element=SIZE, but got '{word}'")
+  parse_positive("element size", digits)
+}
+
+fn parse_axis(word: Str) -> DeclaredAxis {
+  (name, some(value)) =
+    word.cut('=') else fail problem("expected AXIS=COUNT or AXIS=COUNT*STEP, but got '{word}'")
+
+  check_name(name)
+  if name == byte_axis { fail problem("an axis can't be named '{byte_axis}'") }
+
+  (count, step) = value.cut('*')
+  DeclaredAxis {
+    name,
+    count: parse_positive("count", count),
+    step: if step is some(digits) { parse_positive("step", digits) } else { none },
+  }
+}
+
+fn parse_array(words: [Str]) -> View {
+  [name, start, element, _, ..] =
+    words else fail problem("expected array NAME start=BYTE element=SIZE AXIS=COUNT ...")
+
+  check_name(name)
+  address = parse_start(start)
+  size = parse_element(element)
+
+  var axes = List<DeclaredAxis>(), names = Set<Text>()
+  for word in words[3..] {
+    axis = parse_axis(word)
+    if names.has(axis.name) { fail problem("the axis '{axis.name}' is repeated") }
+    names.add(axis.name)
+    axes.push(axis)
+  }
+
+  array = Array(name, address, size, axes) catch BadArray(reason) {
+    fail problem(match reason {
+      :step_too_small(axis, least) => "the step of '{axis}' has to be at least {least}"
+      :above_last_byte => "the array '{name}' reaches above byte {last_byte}"
+    })
+  }
+
+  View.of_array(array)
+}
+
 fn Input.add_view(edit self, take view: View) {
   if @view_ids.has(view.name) { fail problem("there's already a view named '{view.name}'") }
   @view_ids[view.name] = @views.size
@@ -155,8 +210,9 @@ fn Input.add_line(edit self, bytes: [u8]) {
   words = words_before_comment(line)
   match words.first() else return {
     "view" => @add_view(parse_view(words[1..]))
+    "array" => @add_view(parse_array(words[1..]))
     "job" => @add_job(@parse_job(words[1..]))
-    other => fail problem("expected 'view' or 'job', but got '{other}'")
+    other => fail problem("expected 'view', 'array' or 'job', but got '{other}'")
   }
 }
 

@@ -41,7 +41,7 @@ test "a malformed view is refused, with its line" {
   expect error_in("view a start=0\nview a start=1") == "2: there's already a view named 'a'"
   expect error_in("view a,b start=0").starts_with("1: 'a,b' can't be a name")
   expect error_in("view a\u{1b} start=0").starts_with("1: 'a\u{1b}' can't be a name")
-  expect error_in("slice a") == "1: expected 'view' or 'job', but got 'slice'"
+  expect error_in("slice a") == "1: expected 'view', 'array' or 'job', but got 'slice'"
 }
 
 test "a name can't have a space of any kind" {
@@ -64,6 +64,80 @@ test "a view that leaves the buffer is refused" {
   expect error_in("view a start=7 t=2*-8") == "1: the view 'a' reaches below byte 0"
   expect error_in("view a start=1 t=2*4611686018427387903")
     == "1: the view 'a' reaches above byte 4611686018427387903"
+}
+
+// Writes the last view that the text declares as a plain one.
+fn last_view_in(text: Str) -> Text {
+  views = parse(text).views
+  input_text(views[views.size - 1..], []).trim()
+}
+
+test "an array's steps follow from its element and its counts" {
+  expect last_view_in("array vis start=16 element=8 time=100 channel=4096 antenna=64")
+    == "view vis start=16 time=100*2097152 channel=4096*512 antenna=64*8 byte=8*1"
+}
+
+test "an array's step may be given, and the steps before it follow" {
+  expect last_view_in("array a start=0 element=4 plane=2 row=10*64 column=12*4")
+    == "view a start=0 plane=2*640 row=10*64 column=12*4 byte=4*1"
+  expect last_view_in("array a start=0 element=4 plane=2 row=1*64 column=12*5")
+    == "view a start=0 plane=2*64 row=1*0 column=12*5 byte=4*1"
+}
+
+test "a malformed array is refused, with its line" {
+  expect error_in("\narray a start=0 element=8")
+    == "2: expected array NAME start=BYTE element=SIZE AXIS=COUNT ..."
+  expect error_in("array a element=8 start=0 i=1") == "1: expected start=BYTE, but got 'element=8'"
+  expect error_in("array a start=0 i=1 j=1") == "1: expected element=SIZE, but got 'i=1'"
+  expect error_in("array a start=0 element=8 i")
+    == "1: expected AXIS=COUNT or AXIS=COUNT*STEP, but got 'i'"
+  expect error_in("array a start=0 element=8 byte=8") == "1: an axis can't be named 'byte'"
+  expect error_in("array a start=0 element=8 i=2 i=3") == "1: the axis 'i' is repeated"
+  expect error_in("array a start=0 element=8 =2") == "1: a name is missing"
+  expect error_in("array a; start=0 element=8 i=2").starts_with("1: 'a;' can't be a name")
+  expect error_in("view a start=0\narray a start=0 element=8 i=2")
+    == "2: there's already a view named 'a'"
+}
+
+test "an array's element, counts and steps are at least 1" {
+  bad = each("0", "-8", "", "1.5", "9223372036854775808")
+  range = "'{bad}' has to be a whole number from 1 to 9223372036854775807"
+  expect error_in("array a start=0 element={bad} i=2") == "1: the element size {range}"
+  expect error_in("array a start=0 element=1 i={bad}") == "1: the count {range}"
+  expect error_in("array a start=0 element=1 i=2*{bad}") == "1: the step {range}"
+}
+
+test "a step that's too small is refused, even if it's never taken" {
+  expect error_in("array a start=0 element=4 i=3*3") == "1: the step of 'i' has to be at least 4"
+  count = each(1, 10)
+  expect error_in("array a start=0 element=4 row={count}*59 column=12*5")
+    == "1: the step of 'row' has to be at least 60"
+}
+
+test "an array may reach the buffer's last byte, and no further" {
+  shape = each(
+    "element=1 i=4611686018427387904",
+    "element=4611686018427387904 i=1",
+    "element=8 one=1 i=2147483648 j=268435456",
+    "element=1 one=1 i=2*4611686018427387903",
+    "element=2 one=1 two=1*9223372036854775807 i=2305843009213693952",
+  )
+  expect parse("array a start=0 {shape}").views[0].extent?.high == last_byte
+  expect error_in("array a start=1 {shape}")
+    == "1: the array 'a' reaches above byte 4611686018427387903"
+}
+
+test "an array whose size would overflow is refused" {
+  huge = Int.max_value()
+  shape = each(
+    "element={huge} i=1",
+    "element=8 i={huge} j={huge}",
+    "element=1 i={huge}*{huge}",
+    "element=1 i=2 j=1*{huge}",
+    "element=1 i=4294967296 j=4294967296",
+  )
+  expect error_in("array a start=5 {shape}")
+    == "1: the array 'a' reaches above byte 4611686018427387903"
 }
 
 const two_views = "view a start=0\nview b start=1\n"

@@ -66,6 +66,38 @@ test "compare takes a name that looks like an option after --" with scenarios {
   })
 }
 
+test "arrays are searched against each other and against plain views" with scenarios {
+  input = """
+    array raw start=0 element=8 i=10*16
+    array gains start=151 element=4 k=3
+    view padding start=8 i=9*16 byte=8*1
+    view flag start=20
+    """
+  stdout = """
+    clash at byte 151: raw[i=9, byte=7] and gains[k=0, byte=0]
+    apart: raw and padding
+    clash at byte 20: raw[i=1, byte=4] and flag[]
+    apart: gains and padding
+    apart: gains and flag
+    apart: padding and flag
+
+    """
+  with_tool(() => {
+    expect run_command("compare -", input) == CommandResult { exit_code: 1, stdout }
+  })
+}
+
+test "an array whose rows would overlap is refused" with scenarios {
+  input = """
+    array fits start=0 element=4 row=10*48 column=12
+    array tight start=480 element=4 row=10*47 column=12
+    """
+  with_tool(() => {
+    expect run_command("compare -", input)
+      == refused("line 2: the step of 'row' has to be at least 48")
+  })
+}
+
 const job_lines = """
 
   job fill_odd  writes=odd

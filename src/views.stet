@@ -1,4 +1,5 @@
 // Strided views of the buffer, and whether two of them share a byte.
+import ./arrays { Array }
 import ./divisors
 import ./equation { Term }
 
@@ -98,6 +99,19 @@ fn extent_of(start: Address, dimensions: [Dimension]) -> Extent? {
 pub fn View.new(name: Str, start: Address, take dimensions: List<Dimension>) -> View {
   extent = extent_of(start, dimensions)
   View { name, start, dimensions, extent }
+}
+
+// An axis with a single index never takes its step, which may be too large for a dimension.
+pub fn View.of_array(array: Array) -> View {
+  dimensions = array.axes.map(axis => {
+    Dimension {
+      name: axis.name,
+      count: axis.count,
+      step: if axis.count > 1 { axis.step } else { 0 },
+    }
+  })
+
+  View(array.name, array.start, dimensions) catch _ { panic("an array lies within the buffer") }
 }
 
 fn View.byte_at(self, indexes: [Int]) -> Int {

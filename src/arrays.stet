@@ -1,6 +1,7 @@
-// Arrays, whose axes nest so that no two of their elements share a byte.
-import ./divisors { Positive }
-import ./views { Address, last_byte }
+// Arrays, whose axes nest so that no two of their elements share a byte, and slices of them.
+import ./divisors { Positive, Progression }
+import ./picks { Pick, at_positions }
+import ./views { Address, Dimension, last_byte }
 
 // An axis as it was written. It only has a step if the user gave one.
 pub data DeclaredAxis { name: Text, count: Positive, step: Positive? }
@@ -37,4 +38,37 @@ pub fn Array.new(name: Str, start: Address, element: Positive, declared: [Declar
   }
 
   Array { name, start, axes }
+}
+
+// Some of an array's elements: those that have one of the selected indexes on every axis.
+pub type Selection {
+  pub readonly array: Frozen<Array>,
+  pub readonly indexes: List<Progression>,  // These are the array's own, for each of its axes.
+}
+
+pub fn Selection.whole(take array: Array) -> Selection {
+  indexes = array.axes.map(axis => Progression { first: 0, gap: 1, count: axis.count })
+  Selection { array: Frozen.of(array), indexes }
+}
+
+// Keeps what the pick takes along one axis. It counts within the indexes that are selected so far.
+pub fn Selection.narrow(edit self, axis: Size, pick: Pick) {
+  @indexes[axis] = at_positions(@indexes[axis], pick.positions(@indexes[axis].count))
+}
+
+// The byte at the first index of every axis.
+pub fn Selection.start(self) -> Address {
+  var byte = @array.start
+  for d, axis in @array.axes { byte += axis.step * @indexes[d].first }
+  byte
+}
+
+pub fn Selection.dimensions(self) -> List<Dimension> {
+  List.filled_by(@indexes.size, d => {
+    (axis, indexes) = (@array.axes[d], @indexes[d])
+
+    // An axis with a single index never takes its step, which may be too large for a dimension.
+    step = if indexes.count > 1 { axis.step * indexes.gap } else { 0 }
+    Dimension { name: axis.name, count: indexes.count, step }
+  })
 }

@@ -36,7 +36,7 @@ pub fn Multiples.plus(self, other: Multiples) -> Multiples {
 // The `count` numbers `first`, `first + gap`, `first + 2 * gap` and so on.
 pub data Progression { first: Int, gap: Positive, count: Int }
 
-const no_numbers = Progression { first: 0, gap: 1, count: 0 }
+pub const no_numbers = Progression { first: 0, gap: 1, count: 0 }
 
 // The distance from its first number to its last fits in an Int, and so does the last.
 pub spec fn Progression.fits(self) -> Bool {

@@ -2,10 +2,12 @@
 //
 //     view NAME start=BYTE DIMENSION=COUNT*STEP …  # a comment
 //     array NAME start=BYTE element=SIZE AXIS=COUNT AXIS=COUNT*STEP …
+//     slice NAME of=PARENT AXIS=INDEX AXIS=FROM:TO AXIS=FROM:TO:EVERY …
 //     job NAME reads=VIEW,… writes=VIEW,…
-import ./arrays { Array, BadArray, DeclaredAxis, byte_axis }
+import ./arrays { Array, BadArray, DeclaredAxis, Selection, byte_axis }
 import ./divisors { Positive }
 import ./jobs { Access, Job, have_known_views }
+import ./picks { BadPick, Pick }
 import ./views { Address, Count, Dimension, OutsideBuffer, Step, View, last_byte }
 
 pub type Input {
@@ -136,7 +138,67 @@ fn parse_array(words: [Str]) -> View {
     })
   }
 
-  View.of_array(array)
+  View.of_selection(name, Selection.whole(array))
+}
+
+fn parse_index(digits: Str) -> Count {
+  if digits.to_int() is some(number) and Count.of(number) is some(index) { return index }
+  fail problem("the index '{digits}' has to be a whole number from 0 to {Int.max_value()}")
+}
+
+fn parse_pick(text: Str) -> Pick {
+  (from, some(rest)) = text.cut(':') else return :index(parse_index(text))
+  (to, stride) = rest.cut(':')
+  :range(
+    if from.is_empty() { 0 } else { parse_index(from) },
+    if to.is_empty() { none } else { parse_index(to) },
+    if stride is some(digits) { parse_positive("EVERY", digits) } else { 1 },
+  )
+}
+
+// Applies words such as `antenna=48:64` to what the parent selects.
+fn parse_picks(words: [Str], parent: Selection) -> Selection {
+  axes = parent.array.axes
+  var axis_ids = Map<Text, Size>()
+  for id, axis in axes[..axes.size - 1] { axis_ids[axis.name] = id }  // This leaves out `byte`.
+
+  var selection = copy parent, is_picked = List.filled(axes.size, false)
+  for word in words {
+    (name, some(pick)) = word.cut('=') else fail problem("expected AXIS=PICK, but got '{word}'")
+    axis = axis_ids.get(name) else fail problem("'{parent.array.name}' has no axis named '{name}'")
+    if is_picked[axis] { fail problem("the axis '{name}' is repeated") }
+    is_picked[axis] = true
+
+    count = parent.indexes[axis].count
+    selection.narrow(axis, parse_pick(pick)) catch BadPick(reason) {
+      fail problem(match reason {
+        :index_past_count => "in '{word}', the index has to be below the parent's count of {count}"
+        :to_past_count => "in '{word}', TO is past the parent's count of {count}"
+        :from_past_to => "in '{word}', FROM is past TO"
+      })
+    }
+  }
+
+  selection
+}
+
+// Finds a view that a job or a slice names.
+fn Input.view_above(self, name: Str) -> Size {
+  claim if succeeds { result < @views.size }
+
+  check_name(name)
+  @find_view(name) else fail problem("there's no view named '{name}' above this line")
+}
+
+fn Input.add_slice(edit self, words: [Str]) {
+  [name, of, ..] = words else fail problem("expected slice NAME of=PARENT")
+  check_name(name)
+  parent_name = of.strip_prefix("of=") else fail problem("expected of=PARENT, but got '{of}'")
+  parent = @view_above(parent_name)
+  whole = @views[parent].selection
+    else fail problem("'{parent_name}' is a plain view, and only an array or a slice can be sliced")
+
+  @add_view(View.of_selection(name, parse_picks(words[2..], whole.value)))
 }
 
 fn Input.add_view(edit self, take view: View) {
@@ -156,9 +218,7 @@ fn Input.parse_accesses(self, word: Str) -> List<Access> {
 
   var accesses = List<Access>()
   for name in names.split(',') {
-    check_name(name)
-    view = @find_view(name) else fail problem("there's no view named '{name}' above this line")
-    accesses.push(Access { view, writes: verb == "writes" })
+    accesses.push(Access { view: @view_above(name), writes: verb == "writes" })
   }
 
   accesses
@@ -211,8 +271,9 @@ fn Input.add_line(edit self, bytes: [u8]) {
   match words.first() else return {
     "view" => @add_view(parse_view(words[1..]))
     "array" => @add_view(parse_array(words[1..]))
+    "slice" => @add_slice(words[1..])
     "job" => @add_job(@parse_job(words[1..]))
-    other => fail problem("expected 'view', 'array' or 'job', but got '{other}'")
+    other => fail problem("expected 'view', 'array', 'slice' or 'job', but got '{other}'")
   }
 }
 

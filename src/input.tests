@@ -41,7 +41,7 @@ test "a malformed view is refused, with its line" {
   expect error_in("view a start=0\nview a start=1") == "2: there's already a view named 'a'"
   expect error_in("view a,b start=0").starts_with("1: 'a,b' can't be a name")
   expect error_in("view a\u{1b} start=0").starts_with("1: 'a\u{1b}' can't be a name")
-  expect error_in("slice a") == "1: expected 'view', 'array' or 'job', but got 'slice'"
+  expect error_in("cut a") == "1: expected 'view', 'array', 'slice' or 'job', but got 'cut'"
 }
 
 test "a name can't have a space of any kind" {
@@ -138,6 +138,69 @@ test "an array whose size would overflow is refused" {
   )
   expect error_in("array a start=5 {shape}")
     == "1: the array 'a' reaches above byte 4611686018427387903"
+}
+
+const grid = "array grid start=1000 element=4 plane=2 row=10*64 column=12\n"
+
+test "a slice takes its picks in any order, and other axes whole" {
+  expect last_view_in(grid + "slice s of=grid row=1::2 plane=1")
+    == "view s start=1704 plane=1*0 row=5*128 column=12*4 byte=4*1"
+  expect last_view_in(grid + "slice s of=grid column=:5 row=:")
+    == "view s start=1000 plane=2*640 row=10*64 column=5*4 byte=4*1"
+  expect last_view_in(grid + "slice s of=grid")
+    == "view s start=1000 plane=2*640 row=10*64 column=12*4 byte=4*1"
+}
+
+test "a slice of a slice counts within its parent" {
+  rows = grid + "slice rows of=grid row=1::2 plane=1\n"
+  expect last_view_in(rows + "slice s of=rows column=3:12:4 row=1:5:3")
+    == "view s start=1844 plane=1*0 row=2*384 column=3*16 byte=4*1"
+  expect error_in(rows + "slice s of=rows row=5")
+    == "3: in 'row=5', the index has to be below the parent's count of 5"
+  expect error_in(rows + "slice s of=rows plane=:2")
+    == "3: in 'plane=:2', TO is past the parent's count of 1"
+  expect error_in(rows + "slice s of=rows row=6:") == "3: in 'row=6:', FROM is past TO"
+}
+
+test "a slice may be empty, even at the buffer's end, and can be sliced again" {
+  empty = "array a start=0 element=1 i=2147483648 j=2147483648\nslice e of=a i=2147483648:\n"
+  views = parse(empty + "slice s of=e i=: j=2147483647").views
+  expect views[1].extent is none and views[2].extent is none
+  expect error_in(empty + "slice s of=e i=0").starts_with("3: in 'i=0', the index has to be below")
+}
+
+test "an EVERY that's too large to take leaves just FROM" {
+  expect last_view_in(grid + "slice s of=grid row=::2\nslice t of=s row=1::9223372036854775807")
+    == "view t start=1128 plane=2*640 row=1*0 column=12*4 byte=4*1"
+}
+
+test "an axis may be named like the words before it" {
+  expect last_view_in("array a start=8 element=2 start=2 element=3 of=4\nslice s of=a of=1 start=1")
+    == "view s start=34 start=1*0 element=3*8 of=1*0 byte=2*1"
+}
+
+test "a malformed slice is refused, with its line" {
+  expect error_in("slice s") == "1: expected slice NAME of=PARENT"
+  expect error_in(grid + "slice s row=1 of=grid") == "2: expected of=PARENT, but got 'row=1'"
+  expect error_in("slice s of=grid\n" + grid) == "1: there's no view named 'grid' above this line"
+  expect error_in("slice s of=s") == "1: there's no view named 's' above this line"
+  expect error_in("view v start=0 i=4*1\nslice s of=v i=1")
+    == "2: 'v' is a plain view, and only an array or a slice can be sliced"
+  expect error_in(grid + "slice grid of=grid") == "2: there's already a view named 'grid'"
+  expect error_in(grid + "slice s[0] of=grid").starts_with("2: 's[0]' can't be a name")
+  expect error_in(grid + "slice s of=grid row") == "2: expected AXIS=PICK, but got 'row'"
+  expect error_in(grid + "slice s of=grid time=1") == "2: 'grid' has no axis named 'time'"
+  expect error_in(grid + "slice s of=grid byte=0") == "2: 'grid' has no axis named 'byte'"
+  expect error_in(grid + "slice s of=grid row=: row=:") == "2: the axis 'row' is repeated"
+}
+
+test "a pick's numbers are never wrapped or guessed" {
+  pick = each("-1", "-1:", ":-1", "", "x", "1,2", "1:x", "9223372036854775808")
+  expect error_in(grid + "slice s of=grid row={pick}").starts_with("2: the index '")
+
+  stride = each("0", "-1", "", "1:1")
+  expect error_in(grid + "slice s of=grid row=3:3:{stride}")
+    == "2: the EVERY '{stride}' has to be a whole number from 1 to 9223372036854775807"
 }
 
 const two_views = "view a start=0\nview b start=1\n"

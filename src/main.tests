@@ -98,6 +98,20 @@ test "an array whose rows would overlap is refused" with scenarios {
   })
 }
 
+const vis = "array vis start=0 element=8 time=100000 channel=4096 antenna=64\n"
+
+test "a slice that runs past its parent is refused" with scenarios {
+  input = vis + """
+    slice outer of=vis antenna=48:
+    slice beyond of=outer antenna=8:17
+    job flag writes=beyond
+    """
+  with_tool(() => {
+    expect run_command("plan -", input)
+      == refused("line 3: in 'antenna=8:17', TO is past the parent's count of 16")
+  })
+}
+
 const job_lines = """
 
   job fill_odd  writes=odd

@@ -1,5 +1,5 @@
 // Strided views of the buffer, and whether two of them share a byte.
-import ./arrays { Array }
+import ./arrays { Selection }
 import ./divisors
 import ./equation { Term }
 
@@ -51,7 +51,8 @@ pub type View {
   pub readonly name: Text,
   pub readonly start: Address,
   pub readonly dimensions: List<Dimension>,
-  pub readonly extent: Extent?,  // This is none if the view is empty.
+  pub readonly extent: Extent?,                // This is none if the view is empty.
+  pub readonly selection: Frozen<Selection>?,  // This is none for a plain view.
 }
   claim covers(@extent, @start, @dimensions)
   claim is_bounded(@extent, @dimensions)
@@ -98,20 +99,14 @@ fn extent_of(start: Address, dimensions: [Dimension]) -> Extent? {
 
 pub fn View.new(name: Str, start: Address, take dimensions: List<Dimension>) -> View {
   extent = extent_of(start, dimensions)
-  View { name, start, dimensions, extent }
+  View { name, start, dimensions, extent, selection: none }
 }
 
-// An axis with a single index never takes its step, which may be too large for a dimension.
-pub fn View.of_array(array: Array) -> View {
-  dimensions = array.axes.map(axis => {
-    Dimension {
-      name: axis.name,
-      count: axis.count,
-      step: if axis.count > 1 { axis.step } else { 0 },
-    }
-  })
-
-  View(array.name, array.start, dimensions) catch _ { panic("an array lies within the buffer") }
+// Makes the view of an array or a slice.
+pub fn View.of_selection(name: Str, take selection: Selection) -> View {
+  (start, dimensions) = (selection.start(), selection.dimensions())
+  extent = extent_of(start, dimensions) catch _ { panic("an array lies within the buffer") }
+  View { name, start, dimensions, extent, selection: Frozen.of(selection) }
 }
 
 fn View.byte_at(self, indexes: [Int]) -> Int {

@@ -1,6 +1,6 @@
 // Arrays, whose axes nest so that no two of their elements share a byte, and slices of them.
 import ./divisors { Positive, Progression }
-import ./picks { Pick, at_positions }
+import ./picks { Pick, at_positions, common }
 import ./views { Address, Dimension, last_byte }
 
 // An axis as it was written. It only has a step if the user gave one.
@@ -71,4 +71,21 @@ pub fn Selection.dimensions(self) -> List<Dimension> {
     step = if indexes.count > 1 { axis.step * indexes.gap } else { 0 }
     Dimension { name: axis.name, count: indexes.count, step }
   })
+}
+
+// Returns the elements that are in both selections of one array, or none if there aren't any.
+pub fn Selection.shared_with(self, other: Selection) -> Selection? {
+  var indexes = List<Progression>()
+  for d, own in @indexes {
+    in_both = common(own, other.indexes[d])
+    if in_both.count == 0 { return none }
+    indexes.push(in_both)
+  }
+
+  Selection { array: @array, indexes }
+}
+
+// Returns where a part of this selection starts, counted within this selection.
+pub fn Selection.positions_of_start(self, part: Selection) -> List<Int> {
+  List.filled_by(@indexes.size, d => (part.indexes[d].first - @indexes[d].first) / @indexes[d].gap)
 }

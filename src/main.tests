@@ -112,6 +112,97 @@ test "a slice that runs past its parent is refused" with scenarios {
   })
 }
 
+test "a clash between views of one array says all that they share" with scenarios {
+  input = vis + """
+    slice core of=vis antenna=:48
+    slice outer of=vis antenna=48::2
+    slice hydrogen of=vis channel=2700:2740 time=5
+    job capture writes=vis
+    job image reads=core
+    job flag writes=outer
+    job search reads=hydrogen
+    """
+  stdout = """
+    clash at byte 0: vis[time=0, channel=0, antenna=0, byte=0] and core[time=0, channel=0, antenna=0, byte=0]; they share vis[time=0:100000, channel=0:4096, antenna=0:48]
+    clash at byte 384: vis[time=0, channel=0, antenna=48, byte=0] and outer[time=0, channel=0, antenna=0, byte=0]; they share vis[time=0:100000, channel=0:4096, antenna=48:63:2]
+    clash at byte 11868160: vis[time=5, channel=2700, antenna=0, byte=0] and hydrogen[time=0, channel=0, antenna=0, byte=0]; they share vis[time=5, channel=2700:2740, antenna=0:64]
+    clash at byte 11868544: outer[time=5, channel=2700, antenna=0, byte=0] and hydrogen[time=0, channel=0, antenna=48, byte=0]; they share vis[time=5, channel=2700:2740, antenna=48:63:2]
+
+    batch 1
+      capture
+    batch 2
+      image (reads core after capture writes vis)
+      flag (writes outer after capture writes vis)
+    batch 3
+      search (reads hydrogen after flag writes outer)
+
+    """
+  with_tool(() => {
+    expect run_command("plan -", input) == CommandResult { stdout }
+  })
+}
+
+test "what slices of slices share is in the array's own indexes" with scenarios {
+  input = """
+    array grid start=1000 element=4 plane=2 row=10*64 column=12
+    slice rows of=grid row=1::2 plane=1
+    slice inner of=rows column=3:12:4 row=1:5:3
+    """
+  stdout = """
+    clash at byte 1844: inner[plane=0, row=0, column=0, byte=0] and grid[plane=1, row=3, column=3, byte=0]; they share grid[plane=1, row=3:10:6, column=3:12:4]
+    clash at byte 1844: inner[plane=0, row=0, column=0, byte=0] and rows[plane=0, row=1, column=3, byte=0]; they share grid[plane=1, row=3:10:6, column=3:12:4]
+    clash at byte 1704: grid[plane=1, row=1, column=0, byte=0] and rows[plane=0, row=0, column=0, byte=0]; they share grid[plane=1, row=1:10:2, column=0:12]
+
+    """
+  with_tool(() => {
+    expect run_command("compare - inner grid rows", input) == CommandResult { exit_code: 1, stdout }
+  })
+}
+
+test "only views of one array are sure to be decided with no steps" with scenarios {
+  input = """
+    array wide start=0 element=8 i=10
+    array narrow start=0 element=4 i=20
+    slice tail of=wide i=5:
+    slice head of=wide i=:5
+    slice last of=narrow i=19
+    job fill writes=tail
+    job other writes=head
+    job sum reads=tail
+    job peek reads=last
+    """
+  stdout = """
+    clash at byte 40: tail[i=0, byte=0] and tail[i=0, byte=0]; they share wide[i=5:10]
+    undecided: tail and last are treated as clashing
+
+    batch 1
+      fill
+      other
+    batch 2
+      sum (reads tail after fill writes tail)
+      peek (reads last after fill writes tail)
+
+    """
+  with_tool(() => {
+    expect run_command("--work-limit 0 plan -", input) == CommandResult { stdout }
+  })
+}
+
+test "arrays with the same axes are still two arrays" with scenarios {
+  input = """
+    array a start=0 element=2 i=8
+    array b start=0 element=2 i=8
+    slice even of=a i=::2
+    slice odd of=b i=1::2
+    """
+  with_tool(() => {
+    expect run_command("compare - a b", input).stdout
+      == "clash at byte 0: a[i=0, byte=0] and b[i=0, byte=0]\n"
+    expect run_command("compare - even odd --work-limit 0", input).stdout
+      == "undecided: even and odd are treated as clashing\n"
+  })
+}
+
 const job_lines = """
 
   job fill_odd  writes=odd

@@ -1,5 +1,5 @@
 // The indexes that a slice takes along one axis, which are always evenly spaced.
-import ./divisors { Positive, Progression, no_numbers }
+import ./divisors { Multiples, Positive, Progression, no_numbers, splits }
 import ./views { Count }
 
 // This is INDEX, or FROM:TO:EVERY, where TO may have been left out.
@@ -30,4 +30,14 @@ pub fn at_positions(indexes: Progression, positions: Progression) -> Progression
   // With one position, the gap is never crossed, and may be too large to multiply.
   gap = if positions.count == 1 { 1 } else { indexes.gap * positions.gap }
   Progression { first: indexes.at(positions.first), gap, count: positions.count }
+}
+
+// Returns the indexes that are in both. They're where `one.gap * i - other.gap * j` makes up the
+// distance between the first indexes, which is an equation in two unknowns.
+pub fn common(one: Progression, other: Progression) -> Progression {
+  if one.count == 0 or other.count == 0 { return no_numbers }
+
+  forward = Multiples { divisor: one.gap, low: 0, high: one.gap * (one.count - 1) }
+  backward = Multiples { divisor: other.gap, low: -other.gap * (other.count - 1), high: 0 }
+  at_positions(one, splits(forward, backward, other.first - one.first))
 }

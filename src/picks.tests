@@ -37,3 +37,25 @@ test "positions are counted within the indexes that are left" {
   expect listed(at_positions(odd, Pick.range(4, 5, Int.max_value()).positions(5))) == [9]
   expect listed(at_positions(odd, Pick.range(5, 5, 1).positions(5))) == []
 }
+
+test "the common indexes are just those that are in both" {
+  var all = List<Progression>()
+  for first in 0..5 {
+    for gap in 1..7 {
+      for count in 0..6 { all.push(Progression { first, gap, count }) }
+    }
+  }
+
+  for one in all {
+    for other in all {
+      expect listed(common(one, other)) == listed(one).filter(index => listed(other).has(index))
+    }
+  }
+}
+
+test "an index is found though the common gap passes 64 bits" {
+  (a, b) = (100_000_000_003, 99_999_999_977)
+  one = Progression { first: 0, gap: a, count: 40_000_000 }
+  other = Progression { first: a * 31_234_567 - b * 1_234, gap: b, count: 10_000_000 }
+  expect listed(common(one, other)) == [a * 31_234_567]
+}

@@ -1,8 +1,9 @@
 // Words the results.
 import ./batches { Wait, is_earliest }
+import ./divisors { Progression }
 import ./jobs { Access, Job, have_known_views }
 import ./plans { Plan }
-import ./views { Verdict, View }
+import ./views { Verdict, View, shared_elements }
 
 // Names one byte of a view, as in `raw[time=3, antenna=0]`.
 fn indexed(view: View, indexes: [Int]) -> Text {
@@ -12,6 +13,22 @@ fn indexed(view: View, indexes: [Int]) -> Text {
   "{view.name}[{parts.join(", ")}]"
 }
 
+// Writes some indexes as a pick, whose TO is the last of them plus 1.
+fn pick_text(indexes: Progression) -> Text {
+  if indexes.count == 1 { return "{indexes.first}" }
+
+  range = "{indexes.first}:{indexes.at(indexes.count - 1) + 1}"
+  if indexes.gap == 1 { range } else { "{range}:{indexes.gap}" }
+}
+
+// Ends the clash of two views of one array. Elements are shared whole, so it leaves out `byte`.
+fn sharing_text(first: View, second: View) -> Text {
+  shared = shared_elements(first, second) else return ""
+  axes = shared.array.axes
+  parts = List.filled_by(axes.size - 1, d => "{axes[d].name}={pick_text(shared.indexes[d])}")
+  "; they share {shared.array.name}[{parts.join(", ")}]"
+}
+
 pub fn verdict_line(first: View, second: View, verdict: Verdict) -> Text {
   proved require verdict.is_true_of(first, second)  // Its wording is only tested.
 
@@ -19,7 +36,8 @@ pub fn verdict_line(first: View, second: View, verdict: Verdict) -> Text {
     :apart => "apart: {first.name} and {second.name}\n"
     :undecided => "undecided: {first.name} and {second.name} are treated as clashing\n"
     :clash(found) => "clash at byte {found.byte}: "
-      + "{indexed(first, found.first)} and {indexed(second, found.second)}\n"
+      + "{indexed(first, found.first)} and {indexed(second, found.second)}"
+      + "{sharing_text(first, second)}\n"
   }
 }
 

@@ -158,7 +158,24 @@ fn View.terms(self, sign: Int) -> List<Term> {
   terms
 }
 
-// Decides whether two views share a byte, in at most `work_limit` steps.
+// Returns the elements that two views of one array share. It's none for any other pair.
+pub fn shared_elements(first: View, second: View) -> Selection? {
+  (one, other) = (try first.selection, try second.selection)
+  if one.array == other.array { one.shared_with(other) } else { none }
+}
+
+// No two elements of an array share a byte, so its views are compared an axis at a time.
+fn compare_selections(one: Selection, other: Selection) -> Verdict {
+  shared = one.shared_with(other) else return :apart
+  :clash(SharedByte {
+    byte: shared.start(),
+    first: one.positions_of_start(shared),
+    second: other.positions_of_start(shared),
+  })
+}
+
+// Decides whether two views share a byte, in at most `work_limit` steps. Views of one array take
+// none.
 pub fn compare(first: View, second: View, work_limit: Int) -> Verdict {
   claim result.is_true_of(first, second)
 
@@ -183,6 +200,10 @@ pub fn compare(first: View, second: View, work_limit: Int) -> Verdict {
   second_extent = second.extent else return :apart
   if first_extent.high < second_extent.low or second_extent.high < first_extent.low {
     return :apart
+  }
+
+  if first.selection is some(one) and second.selection is some(other) and one.array == other.array {
+    return compare_selections(one, other)
   }
 
   terms = first.terms(1) + second.terms(-1)

@@ -12,6 +12,7 @@ import ./views { Address, Count, Dimension, OutsideBuffer, Step, View, last_byte
 
 pub type Input {
   pub readonly views: List<View> = [],
+  pub readonly parents: List<Size?> = [],  // For each view, the one that it was cut from.
   pub readonly jobs: List<Job> = [],
   job_names: Set<Text> = Set(),
   view_ids: Map<Text, Size> = Map(),  // Each view's position in `views`, by its name.
@@ -198,13 +199,14 @@ fn Input.add_slice(edit self, words: [Str]) {
   whole = @views[parent].selection
     else fail problem("'{parent_name}' is a plain view, and only an array or a slice can be sliced")
 
-  @add_view(View.of_selection(name, parse_picks(words[2..], whole.value)))
+  @add_view(View.of_selection(name, parse_picks(words[2..], whole.value)), parent)
 }
 
-fn Input.add_view(edit self, take view: View) {
+fn Input.add_view(edit self, take view: View, parent: Size? = none) {
   if @view_ids.has(view.name) { fail problem("there's already a view named '{view.name}'") }
   @view_ids[view.name] = @views.size
   @views.push(view)
+  @parents.push(parent)
 }
 
 // Reads a word such as `reads=raw,gains`.

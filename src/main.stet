@@ -53,15 +53,15 @@ fn chosen_views(given: Input, names: [Text]) -> List<Size> {
 }
 
 // Prints a line for each pair of the chosen views, and returns the exit code.
-fn run_compare(views: [View], ids: [Size], work_limit: Int) -> u8 {
+fn run_compare(views: [View], ids: [Size], parents: [Size?], work_limit: Int) -> u8 {
   proved require every id in ids { id < views.size }
 
-  // The command only succeeds if no two of them share a byte.
-  claim if succeeds and result == 0 { are_all_apart(views, ids, ids.size) }
+  // The command only succeeds if no two of them share a byte, unless one was cut from the other.
+  claim if succeeds and result == 0 { are_all_apart(views, ids, parents, ids.size) }
 
   var is_clear = false
   io.with_stdout(print => {
-    is_clear = compare_pairs(views, ids, work_limit, (first, second, verdict) => {
+    is_clear = compare_pairs(views, ids, parents, work_limit, (first, second, verdict) => {
       print(report.verdict_line(first, second, verdict))
     })
   })
@@ -77,7 +77,10 @@ fn run(options: Options) -> u8 {
     }
     :compare(file, names) => {
       given = read_input(file)
-      run_compare(given.views, chosen_views(given, names), options.work_limit)
+
+      // Named views are all compared, whichever they were cut from.
+      parents = if names.is_empty() { given.parents[..] } else { [] }
+      run_compare(given.views, chosen_views(given, names), parents, options.work_limit)
     }
   }
 }

@@ -203,6 +203,60 @@ test "arrays with the same axes are still two arrays" with scenarios {
   })
 }
 
+test "compare skips a view and those cut from it" with scenarios {
+  input = vis + """
+    slice core of=vis antenna=:48
+    slice outer of=vis antenna=48:
+    slice first of=core antenna=0
+    slice nothing of=vis time=100000:
+    """
+  stdout = """
+    apart: core and outer
+    apart: core and nothing
+    apart: outer and first
+    apart: outer and nothing
+    apart: first and nothing
+
+    """
+  with_tool(() => {
+    expect run_command("compare -", input) == CommandResult { stdout }
+  })
+}
+
+test "huge slices of one array are decided with no steps" with scenarios {
+  input = """
+    array samples start=16 element=2 time=1000000000000000000
+    slice fours of=samples time=1::4
+    slice sixes of=samples time=3:100:6
+    slice evens of=samples time=::2
+    """
+  stdout = """
+    clash at byte 34: fours[time=2, byte=0] and sixes[time=1, byte=0]; they share samples[time=9:94:12]
+    apart: fours and evens
+    apart: sixes and evens
+
+    """
+  with_tool(() => {
+    expect run_command("--work-limit 0 compare -", input) == CommandResult { exit_code: 1, stdout }
+  })
+}
+
+test "compare only skips by of=, and never skips named views" with scenarios {
+  input = """
+    array a start=0 element=1 i=8
+    slice half of=a i=:4
+    slice one of=half i=1
+    """
+  clash = "clash at byte 1: half[i=1, byte=0] and one[i=0, byte=0]; they share a[i=1]\n"
+  with_tool(() => {
+    expect run_command("compare -", input) == CommandResult {}
+    expect run_command("compare - half one", input) == CommandResult { exit_code: 1, stdout: clash }
+    expect run_command("compare - a half one", input).stdout.count("clash") == 3
+    expect run_command("compare -", input: input.replace("of=half", "of=a"))
+      == CommandResult { exit_code: 1, stdout: clash }
+  })
+}
+
 const job_lines = """
 
   job fill_odd  writes=odd

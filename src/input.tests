@@ -1,6 +1,7 @@
 import random
-import ./model { busy_world, reads, writes }
+import ./model { busy_world, every_byte, reads, writes }
 import ./printed { input_text }
+import ./listed { any_listed_views }
 import ./slices { any_array }
 
 fn error_in(text: Str) -> Text {
@@ -201,6 +202,15 @@ test "a pick's numbers are never wrapped or guessed" {
   stride = each("0", "-1", "", "1:1")
   expect error_in(grid + "slice s of=grid row=3:3:{stride}")
     == "2: the EVERY '{stride}' has to be a whole number from 1 to 9223372036854775807"
+}
+
+test "an array or a slice covers every byte of its elements, and no other" {
+  var rng = random.new(8)
+  for _ in 0..500 {
+    listed = any_listed_views(edit rng)
+    views = parse(listed.map(view => view.line).join("")).views
+    expect views.map(view => every_byte(view)) == listed.map(view => view.bytes())
+  }
 }
 
 const two_views = "view a start=0\nview b start=1\n"

@@ -2,8 +2,9 @@
 import random
 import server/scenarios { CommandResult, run_command, start_command }
 import ./jobs { Job }
-import ./model { SmallWorld, busy_world }
-import ./printed { expect_true_comparison, expect_true_plan, input_text }
+import ./model { SmallView, SmallWorld, any_jobs, busy_world }
+import ./printed { expect_true_comparison, expect_true_plan, input_text, jobs_text }
+import ./listed { any_listed_views, without_checked_sharing }
 
 const antennas = """
   view even  start=0  time=100*1024 antenna=64*16 byte=8*1
@@ -347,6 +348,55 @@ test "all that's printed is true of a busy input" with scenarios {
   })
 }
 
+// Runs each command on some arrays and slices, with a plain view after them.
+fn expect_true_output_for_slices(plain: View, work_limit: Int?, edit rng: random.Rng) {
+  listed = any_listed_views(edit rng)
+  views = listed.map(view => view.plain()) + [plain]
+  jobs = any_jobs(views.size, edit rng)
+  input = listed.map(view => view.line).join("") + input_text([plain], []) + jobs_text(views, jobs)
+
+  planned = run_on(input, "plan -", work_limit)
+  expect planned.exit_code == 0
+  expect_true_plan(without_checked_sharing(planned.stdout, listed), views, jobs)
+
+  of_all = run_on(input, "compare -", work_limit)
+  cuts = listed.flat_map(view => view.cut_from.map(outer => (outer, view.name)))
+  expect_true_comparison(
+    without_checked_sharing(of_all.stdout, listed),
+    of_all.exit_code,
+    views,
+    cuts,
+  )
+
+  // These are in the opposite order, and name one view twice.
+  chosen = views.reversed() + [views[1]]
+  of_chosen = run_on(input, "compare - {chosen.map(view => view.name).join(" ")}", work_limit)
+  expect_true_comparison(
+    without_checked_sharing(of_chosen.stdout, listed),
+    of_chosen.exit_code,
+    chosen,
+  )
+}
+
+test "all that's printed is true of arrays, slices and a plain view" (
+  seed: u32,
+  plain: SmallView,
+  work_limit: LowLimit?,
+) with scenarios {
+  var rng = random.new(seed)
+  with_tool(() => expect_true_output_for_slices(plain.view(), work_limit, edit rng))
+}
+
+test "all that's printed is true of many slices" with scenarios {
+  with_tool(() => {
+    var rng = random.new(7)
+    for round in 0..100 {
+      plain = SmallView { offset: rng.below(40), shape: [(5, 7)] }.view()
+      expect_true_output_for_slices(plain, if round % 2 == 0 { none } else { 0 }, edit rng)
+    }
+  })
+}
+
 // Two views that are apart, and whose search grows with `count`, since their steps are unrelated.
 fn hard_pair(count: Int) -> Text {
   """
@@ -386,9 +436,29 @@ test "damaged input is planned or refused" (position: u16, new_byte: u8?) with s
   })
 }
 
+const slice_lines = """
+  array grid start=1000 element=4 plane=2 row=10*64 column=12
+  slice rows of=grid row=1::2 plane=1
+  slice inner of=rows column=3:12:4 row=:5
+  """
+
+test "damaged arrays and slices are compared or refused" (position: u16, new_byte: u8?)
+    with scenarios {
+  var input = copy slice_lines.bytes
+  at = Int(position) % input.size
+  if new_byte is some(byte) { input[at] = byte } else { input.truncate(at) }
+  with_tool(() => {
+    expect run_command("compare - inner rows grid", input) is CommandResult {
+      exit_code: 0 | 1,
+      stderr: "",
+      ..,
+    } | CommandResult { exit_code: 2, stdout: "", .. }
+  })
+}
+
 test "any damage is reported with its line, ahead of a later mistake" with scenarios {
   damage = concat([" =", [each(0, '\r', '#', '=', 0x80, 0xc3, 0xff)], "x"])
-  lines = (antennas + job_lines).lines()
+  lines = (slice_lines + "\n" + antennas + job_lines).lines()
   with_tool(() => {
     for at, line in lines {
       before = lines[..at].map(earlier => "{earlier}\n").join("")

@@ -87,12 +87,15 @@ pub fn busy_world(edit rng: random.Rng) -> (List<View>, List<Job>) {
     view_of(200 + rng.below(40), shape, "v{rng.below(10)}_{id}")
   })
 
-  jobs = List.filled_by(rng.below(40), id => Job {
+  jobs = any_jobs(views.size, edit rng)
+  (views, jobs)
+}
+
+pub fn any_jobs(view_count: Int, edit rng: random.Rng) -> List<Job> {
+  List.filled_by(rng.below(40), id => Job {
     name: "j{rng.below(10)}_{id}",
     accesses: List.filled_by(rng.below(4), _ => {
-      Access { view: rng.below(views.size), writes: rng.below(3) == 0 }
+      Access { view: rng.below(view_count), writes: rng.below(3) == 0 }
     }),
   })
-
-  (views, jobs)
 }

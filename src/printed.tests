@@ -16,6 +16,11 @@ pub fn input_text(views: [View], jobs: [Job]) -> Text {
     text.add("\n")
   }
 
+  text + jobs_text(views, jobs)
+}
+
+pub fn jobs_text(views: [View], jobs: [Job]) -> Text {
+  var text = ""
   for job in jobs {
     text.add("job {job.name}")
     for at, access in job.accesses {
@@ -69,12 +74,20 @@ fn checked_outcome(line: Str, first: View, second: View) -> Outcome? {
   :clash
 }
 
-// Checks the output and the exit code of `compare` for the chosen views.
-pub fn expect_true_comparison(stdout: Str, exit_code: Int, chosen: [View]) {
+// Checks the output and the exit code of `compare` for the chosen views. It has to say nothing of
+// the pairs whose names are in `skipped`.
+pub fn expect_true_comparison(
+  stdout: Str,
+  exit_code: Int,
+  chosen: [View],
+  skipped: [(Text, Text)] = [],
+) {
   lines = stdout.lines()
   var at = 0, expected_code = 0
   for position, first in chosen {
     for second in chosen[position + 1..] {
+      if skipped.has((first.name, second.name)) { continue }
+
       outcome = checked_outcome(lines[at], first, second) else panic("bad line: {lines[at]}")
       if outcome is not :apart { expected_code = 1 }
       at += 1

@@ -37,11 +37,41 @@ before has ended. A job that has to wait gives one reason why.
 `compare FILE [VIEWS...]` tries each pair of the named views, or of all of them, and ignores the jobs.
 Put `--` before the names if one may start with `-`, or a view named `-h` would just print the help.
 
+## Arrays and slices
+
+    $ tmp/main compare - <<END
+    array vis start=0 element=8 time=100000 channel=4096 antenna=64
+    slice core     of=vis antenna=:48
+    slice outer    of=vis antenna=48::2
+    slice hydrogen of=outer channel=2700:2740 time=5
+    slice early    of=vis time=:10 antenna=60:
+    END
+    apart: core and outer
+    apart: core and hydrogen
+    apart: core and early
+    clash at byte 480: outer[time=0, channel=0, antenna=6, byte=0] and early[time=0, channel=0, antenna=0, byte=0]; they share vis[time=0:10, channel=0:4096, antenna=60:63:2]
+    clash at byte 11868640: hydrogen[time=0, channel=0, antenna=6, byte=0] and early[time=5, channel=2700, antenna=0, byte=0]; they share vis[time=5, channel=2700:2740, antenna=60:63:2]
+
+Arrays and slices are views, whose dimensions are the array's axes and then `byte`. Two views of one
+array are always decided, whatever the work limit. Their clash names the lowest byte that they
+share, counted within each view, and then all that they share, in the array's own indexes. Any other
+pair is searched, even two arrays over the same memory.
+
+With no names, `compare` skips each pair in which one view was cut from the other, at any depth.
+Named views are all compared, and `plan` makes no such exception.
+
 ## The input
 
-- `view NAME start=BYTE DIMENSION=COUNT*STEP ...` declares a view. Its indexes run from 0 to
+- `array NAME start=BYTE element=SIZE AXIS=COUNT ...` declares an array of SIZE-byte elements, with
+  at least one axis, and none named `byte`. The last axis's step is SIZE, and each other's is the
+  next one's count times its step. `AXIS=COUNT*STEP` gives a larger step, in bytes, for padding.
+- `slice NAME of=PARENT AXIS=PICK ...` cuts a slice from an array or a slice above it. PICK is
+  `INDEX`, `FROM:TO` or `FROM:TO:EVERY`, counted from 0 within the parent, and stops below TO. FROM
+  is 0 if it's left out, and TO is the parent's count. An axis that isn't named is taken whole.
+  Nothing is clamped or wrapped, so a pick that's negative or runs past the parent is refused.
+- `view NAME start=BYTE DIMENSION=COUNT*STEP ...` declares a plain view. Its indexes run from 0 to
   COUNT - 1, and reach the byte `start + index * STEP + ...`. A step may be negative or 0.
-- **Indexes reach one byte.** For 8-byte elements, add the dimension `byte=8*1`.
+- **A plain view's indexes reach one byte.** For 8-byte elements, add the dimension `byte=8*1`.
 - `job NAME reads=VIEW,... writes=VIEW,...` declares a job, below the views that it uses. List the
   jobs in the order in which they'd run one at a time.
 - `#` starts a comment, at the start of a line or after a space.
@@ -49,9 +79,9 @@ Put `--` before the names if one may start with `-`, or a view named `-h` would 
 
 ## The work limit and exit codes
 
-`--work-limit N` gives each pair of views N steps: 100,000 by default, or about 10 ms. Slices of one
-array usually take a few dozen. A pair that needs more is printed as `undecided`, and is treated as
-clashing.
+`--work-limit N` gives each pair of views N steps: 100,000 by default, or about 10 ms. Views of one
+array take none, and plain views with nested steps usually take a few dozen. A pair that needs more
+is printed as `undecided`, and is treated as clashing.
 
 `plan` only pairs views whose ranges meet, from their lowest byte to their highest. So 400,000 views
 of separate times take about a second. Interleaved views all meet, so their time grows with the

@@ -1,7 +1,7 @@
 import random
+import ./listed { any_listed_views }
 import ./model { busy_world, every_byte, reads, writes }
 import ./printed { input_text }
-import ./listed { any_listed_views }
 import ./slices { any_array }
 
 fn error_in(text: Str) -> Text {

@@ -11,9 +11,13 @@ import ./report
 import ./views { View }
 
 // Finds the bytes that strided views of one buffer share, and groups jobs that can run together.
-// FILE, or - for standard input, has lines like these, where each dimension is NAME=COUNT*STEP:
+// FILE, or - for standard input, has lines like these:
+//     array vis start=0 element=8 time=100*1024 antenna=64
+//     slice outer of=vis time=5 antenna=48::2
 //     view odd start=8 time=100*1024 antenna=64*16 byte=8*1
-//     job flag reads=even,odd writes=odd
+//     job flag reads=vis,odd writes=outer
+// An array's axis is NAME=COUNT, or NAME=COUNT*STEP for padding, and a view's is always the latter.
+// A slice picks INDEX, FROM:TO or FROM:TO:EVERY from any of its parent's axes.
 data Options {
   work_limit: WorkLimit = 100_000,  // give up on a pair of views after N steps
   command: Command,

@@ -2,9 +2,9 @@
 import random
 import server/scenarios { CommandResult, run_command, start_command }
 import ./jobs { Job }
+import ./listed { any_listed_views, without_checked_sharing }
 import ./model { SmallView, SmallWorld, any_jobs, busy_world }
 import ./printed { expect_true_comparison, expect_true_plan, input_text, jobs_text }
-import ./listed { any_listed_views, without_checked_sharing }
 
 const antennas = """
   view even  start=0  time=100*1024 antenna=64*16 byte=8*1
@@ -499,6 +499,16 @@ test "a byte that isn't UTF-8 is reported with its line" with scenarios {
   input = concat(["view a start=0\n# Die l", [0xea], "er is in Latin-1.\n"])
   with_tool(() => {
     expect run_command("plan -", input) == refused("line 2: this isn't UTF-8")
+  })
+}
+
+test "the help shows each kind of line, and they make a valid input" with scenarios {
+  kinds = ["array", "slice", "view", "job"]
+  with_tool(() => {
+    lines = run_command("--help").stdout.lines().filter(line => kinds.has(line.cut(' ').0))
+    expect lines.map(line => line.cut(' ').0) == kinds
+    expect run_command("plan -", input: lines.join("\n"))
+      == CommandResult { stdout: "batch 1\n  flag\n" }
   })
 }
 

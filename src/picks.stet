@@ -81,6 +81,10 @@ pub fn at_positions(indexes: Progression, positions: Progression) -> Progression
   Progression { first: indexes.at(positions.first), gap, count: positions.count }
 }
 
+pub spec fn are_common(indexes: Progression, one: Progression, other: Progression) -> Bool {
+  every index: Int { indexes.has(index) == (one.has(index) and other.has(index)) }
+}
+
 // Returns the indexes that are in both. They're where `one.gap * i - other.gap * j` makes up the
 // distance between the first indexes, which is an equation in two unknowns.
 pub fn common(one: Progression, other: Progression) -> Progression {
@@ -89,7 +93,7 @@ pub fn common(one: Progression, other: Progression) -> Progression {
     if are_on_axis(one, count) { are_on_axis(result, count) }
   }
 
-  claim every index: Int { result.has(index) == (one.has(index) and other.has(index)) }
+  claim are_common(result, one, other)
   claim splits.calls.size <= 1
 
   if one.count == 0 or other.count == 0 { return no_numbers }

@@ -1,9 +1,11 @@
 // Words the results.
+import ./arrays
 import ./batches { Wait, is_earliest }
 import ./divisors { Progression }
 import ./jobs { Access, Job, have_known_views }
+import ./picks { are_on_axis }
 import ./plans { Plan }
-import ./views { Verdict, View, shared_elements }
+import ./views { Verdict, View, last_byte, shared_elements }
 
 // Names one byte of a view, as in `raw[time=3, antenna=0]`.
 fn indexed(view: View, indexes: [Int]) -> Text {
@@ -15,6 +17,8 @@ fn indexed(view: View, indexes: [Int]) -> Text {
 
 // Writes some indexes as a pick, whose TO is the last of them plus 1.
 fn pick_text(indexes: Progression) -> Text {
+  proved require indexes.count >= 1 and are_on_axis(indexes, last_byte + 1)
+
   if indexes.count == 1 { return "{indexes.first}" }
 
   range = "{indexes.first}:{indexes.at(indexes.count - 1) + 1}"
@@ -24,6 +28,7 @@ fn pick_text(indexes: Progression) -> Text {
 // Ends the clash of two views of one array. Elements are shared whole, so it leaves out `byte`.
 fn sharing_text(first: View, second: View) -> Text {
   shared = shared_elements(first, second) else return ""
+  proof arrays.axes_fit(shared.array)
   axes = shared.array.axes
   parts = List.filled_by(axes.size - 1, d => "{axes[d].name}={pick_text(shared.indexes[d])}")
   "; they share {shared.array.name}[{parts.join(", ")}]"

@@ -2,8 +2,9 @@
 import ./arrays { Selection }
 import ./divisors
 import ./equation { Term }
+import ./picks
 
-part proofs/views
+part proofs/selections, proofs/views
 
 // With this limit, the lengths of any two views add up to a number that fits in an Int.
 pub const last_byte = (1 << 62) - 1
@@ -35,7 +36,7 @@ spec fn covers(extent: Extent?, start: Int, dimensions: [Dimension]) -> Bool {
   }
 }
 
-spec fn width_of(dimensions: [Dimension]) -> Int {
+pub spec fn width_of(dimensions: [Dimension]) -> Int {
   dimensions.sum(dimension => max(dimension.step, -dimension.step) * (dimension.count - 1))
 }
 
@@ -56,14 +57,54 @@ pub type View {
 }
   claim covers(@extent, @start, @dimensions)
   claim is_bounded(@extent, @dimensions)
+  claim if @selection is some(selection) {
+    @start == selection.array.byte_at(selection.first_place())
+      and selection.has_dimensions(@dimensions)
+  }
 
 pub spec fn View.reaches(self, indexes: [Int], byte: Int) -> Bool {
   are_indexes(@dimensions, indexes) and @start + offset(@dimensions, indexes) == byte
 }
 
+pub spec fn View.selects(self, selection: Selection) -> Bool {
+  @selection is some(own) and own.value == selection
+}
+
 pub spec fn are_apart(first: View, second: View) -> Bool {
   every in_first: List<Int>, in_second: List<Int>, byte: Int {
     not (first.reaches(in_first, byte) and second.reaches(in_second, byte))
+  }
+}
+
+// An array or a slice reaches no byte but those of the elements that it picks.
+pub proof fn covers_only_its_elements(view: View, selection: Selection, indexes: [Int], byte: Int) {
+  require view.selects(selection), view.reaches(indexes, byte)
+  claim selection.has(selection.place_at(indexes))
+  claim selection.array.byte_at(selection.place_at(indexes)) == byte
+
+  prove every d in 0..indexes.size { selection.indexes[d].has(selection.place_at(indexes)[d]) } by {
+    picks.has_at(selection.indexes[d], indexes[d])
+  }
+
+  offsets_agree(view, selection, indexes, selection.place_at(indexes), indexes.size)
+}
+
+// It reaches every one of those.
+pub proof fn covers_all_its_elements(view: View, selection: Selection, place: [Int]) {
+  require view.selects(selection), selection.has(place)
+  claim view.reaches(selection.positions_of(place), selection.array.byte_at(place))
+
+  offsets_agree(view, selection, selection.positions_of(place), place, place.size)
+}
+
+pub spec fn are_of_one_array(first: View, second: View) -> Bool {
+  first.selection is some(one) and second.selection is some(other) and one.array == other.array
+}
+
+// The views share no byte below this one.
+pub spec fn meet_no_lower(first: View, second: View, lowest: Int) -> Bool {
+  every in_first: List<Int>, in_second: List<Int>, byte: Int {
+    if first.reaches(in_first, byte) and second.reaches(in_second, byte) { byte >= lowest }
   }
 }
 
@@ -73,6 +114,13 @@ fn extent_of(start: Address, dimensions: [Dimension]) -> Extent? {
   claim if succeeds {
     covers(result, start, dimensions) and is_bounded(result, dimensions)
   }
+
+  claim if (every dimension in dimensions { dimension.step >= 0 })
+      and start + width_of(dimensions) <= last_byte {
+    succeeds
+  }
+
+  claim if any dimension in dimensions { dimension.count == 0 } { succeeds }
 
   if dimensions.any(dimension => dimension.count == 0) { return none }
 
@@ -87,6 +135,9 @@ fn extent_of(start: Address, dimensions: [Dimension]) -> Extent? {
     }
 
     invariant high - low == width_of(dimensions[..at])
+    invariant if every each in dimensions { each.step >= 0 } { low == start }
+
+    prove width_of(dimensions[..at + 1]) <= width_of(dimensions)
 
     reach = i128(dimension.step) * (dimension.count - 1)
     if low + reach < 0 { fail OutsideBuffer.below_first_byte }
@@ -104,7 +155,15 @@ pub fn View.new(name: Str, start: Address, take dimensions: List<Dimension>) -> 
 
 // Makes the view of an array or a slice.
 pub fn View.of_selection(name: Str, take selection: Selection) -> View {
+  claim result.name == name and result.selects(old selection)
+
   (start, dimensions) = (selection.start(), selection.dimensions())
+  prove if every dimension in dimensions { dimension.count > 0 } {
+    start + width_of(dimensions) <= last_byte
+  } by {
+    arrays.lies_within_buffer(selection, dimensions)
+  }
+
   extent = extent_of(start, dimensions) catch _ { panic("an array lies within the buffer") }
   View { name, start, dimensions, extent, selection: Frozen.of(selection) }
 }
@@ -160,12 +219,47 @@ fn View.terms(self, sign: Int) -> List<Term> {
 
 // Returns the elements that two views of one array share. It's none for any other pair.
 pub fn shared_elements(first: View, second: View) -> Selection? {
+  claim terminates
+  claim never panics
+  claim if result is some(shared) {
+    are_of_one_array(first, second) and shared.has(shared.first_place())
+  }
+
+  claim if first.selection is some(one)
+      and second.selection is some(other)
+      and one.array == other.array {
+    (if result is some(shared) { shared.array == one.array }) and every place: List<Int> {
+      (result is some(shared) and shared.has(place)) == (one.has(place) and other.has(place))
+    }
+  }
+
+  claim if result is not none { not are_apart(first, second) } by {
+    if first.selection is some(one) and second.selection is some(other) {
+      meet_in_shared(first, second, one, other, result)
+    }
+  }
+
   (one, other) = (try first.selection, try second.selection)
   if one.array == other.array { one.shared_with(other) } else { none }
 }
 
 // No two elements of an array share a byte, so its views are compared an axis at a time.
 fn compare_selections(one: Selection, other: Selection) -> Verdict {
+  proved require one.array == other.array
+  claim result is not :undecided and (result is :apart) == (one.shared_with(other) is none)
+  claim every first: View, second: View {
+    if first.selects(one) and second.selects(other) {
+      result.is_true_of(first, second)
+        and if result is :clash(found) { meet_no_lower(first, second, found.byte) }
+    }
+  } by {
+    if first.selects(one) and second.selects(other) {
+      meet_in_shared(first, second, one, other, one.shared_with(other))
+    }
+  }
+
+  claim divisors.splits.calls.size <= one.indexes.size
+
   shared = one.shared_with(other) else return :apart
   :clash(SharedByte {
     byte: shared.start(),
@@ -179,7 +273,20 @@ fn compare_selections(one: Selection, other: Selection) -> Verdict {
 pub fn compare(first: View, second: View, work_limit: Int) -> Verdict {
   claim result.is_true_of(first, second)
 
-  // It's decided if the limit is high enough for the number of dimensions and the largest count.
+  // Views of one array are always decided. Their clash is at the lowest byte that they share, and
+  // they clash just when there are shared elements to name.
+  spec is_one_array = are_of_one_array(first, second)
+  claim if is_one_array {
+    match result {
+      :apart => shared_elements(first, second) is none
+      :clash(found) =>
+        meet_no_lower(first, second, found.byte) and shared_elements(first, second) is not none
+      :undecided => false
+    }
+  }
+
+  // Any pair is decided if the limit is high enough for the number of dimensions and the largest
+  // count.
   spec dimensions = first.dimensions + second.dimensions
   claim every most: Int {
     if most >= 1
@@ -191,10 +298,17 @@ pub fn compare(first: View, second: View, work_limit: Int) -> Verdict {
   }
 
   // The limit bounds how many cuts it weighs and how many groups it searches. These count the calls
-  // that are really made, so they don't trust the search's own counter.
+  // that are really made, so they don't trust the search's own counter. Views of one array aren't
+  // searched, and take one equation for each dimension.
   claim terminates
-  claim if succeeds { divisors.splits.calls.size <= max(work_limit, 0) }
-  claim if succeeds { equation.Search.find.calls.size <= max(work_limit, 0) + 1 }
+  claim if succeeds {
+    divisors.splits.calls.size
+      <= if is_one_array { first.dimensions.size } else { max(work_limit, 0) }
+  }
+
+  claim if succeeds {
+    equation.Search.find.calls.size <= if is_one_array { 0 } else { max(work_limit, 0) + 1 }
+  }
 
   first_extent = first.extent else return :apart
   second_extent = second.extent else return :apart

@@ -63,16 +63,9 @@ pub fn Array.new(name: Str, start: Address, element: Positive, declared: [Declar
 
   var high = start + (element - 1)
   for d, axis in reverse declared {
-    invariant axes.size == declared.size + 1
     invariant axes[declared.size].count == element and axes[declared.size].step == 1
-    invariant every k in 0..d {
-      axes[k].name == declared[k].name and axes[k].count == declared[k].count
-    }
-
-    invariant every k in d..declared.size { is_laid_out(axes[k], declared[k], axes[k + 1]) }
     invariant every k in d..declared.size { axes[k].step >= axes[k + 1].count * axes[k + 1].step }
     invariant high == start + width_of(axes[d..]) and high <= last_byte
-    invariant axes[d].count * axes[d].step <= Int.max_value()
 
     least = axes[d + 1].count * axes[d + 1].step
     step = axis.step else least
@@ -154,7 +147,6 @@ pub fn Selection.narrow(edit self, axis: Size, pick: Pick) {
     }
   }
 
-  proof axes_fit(@array)
   @indexes[axis] = at_positions(@indexes[axis], pick.positions(@indexes[axis].count))
 }
 
@@ -187,7 +179,6 @@ pub spec fn Selection.has_dimensions(self, dimensions: [Dimension]) -> Bool {
 pub fn Selection.dimensions(self) -> List<Dimension> {
   claim @has_dimensions(result)
 
-  proof axes_fit(@array)
   List.filled_by(@indexes.size, d => {
     (axis, indexes) = (@array.axes[d], @indexes[d])
 
@@ -216,11 +207,6 @@ pub fn Selection.shared_with(self, other: Selection) -> Selection? {
   var indexes = List<Progression>()
   for d, own in @indexes {
     invariant indexes.size == d and splits.calls.size <= d
-    invariant every k in 0..d {
-      indexes[k].count > 0
-        and are_on_axis(indexes[k], @array.axes[k].count)
-        and are_common(indexes[k], @indexes[k], other.indexes[k])
-    }
 
     in_both = common(own, other.indexes[d])
     if in_both.count == 0 { return none }

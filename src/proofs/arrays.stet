@@ -52,11 +52,6 @@ proof fn agree_from(axes: [Axis], one: [Int], other: [Int], from: Int) {
   }
 }
 
-proof fn has_only_places(selection: Selection, place: [Int]) {
-  require selection.has(place)
-  claim is_place(selection.array.axes, place)
-}
-
 // Two selections of one array only share a byte by sharing its element.
 pub proof fn same_byte_is_same_place(
   one: Selection,
@@ -68,8 +63,6 @@ pub proof fn same_byte_is_same_place(
   require one.array.byte_at(place) == other.array.byte_at(other_place)
   claim place == other_place
 
-  has_only_places(one, place)
-  has_only_places(other, other_place)
   agree_from(one.array.axes, place, other_place, 0)
 }
 

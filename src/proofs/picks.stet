@@ -23,11 +23,6 @@ proof fn has_by_position(
     k = taken.position_of(index)
     has_at(positions, k)
     has_at(indexes, positions.first + positions.gap * k)
-    prove index == indexes.first + indexes.gap * (positions.first + positions.gap * k)
-  } else if indexes.has(index) and positions.has(indexes.position_of(index)) {
-    k = positions.position_of(indexes.position_of(index))
-    has_at(taken, k)
-    prove index == taken.first + taken.gap * k
   }
 }
 
@@ -68,6 +63,8 @@ proof fn splits_are_common(
   claim are_below(positions, one.count) by {
     if positions.count > 0 {
       prove forward.has((positions.first + positions.gap * 0) * forward.divisor)
+
+      // The last split is within `one` too, and the rest lie between those two.
       prove forward.has((positions.first + positions.gap * (positions.count - 1)) * forward.divisor)
     }
   }
@@ -78,7 +75,6 @@ proof fn splits_are_common(
     at = one.position_of(index)
     share = at * forward.divisor
     is_in_backward(other, backward, index)
-    prove target - share == other.first - index
     if other.has(index) {
       prove forward.has(share) and share / forward.divisor == at
     } else if positions.has(at) {

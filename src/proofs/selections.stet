@@ -58,7 +58,10 @@ proof fn meet_in_shared(
       and second.reaches(other.positions_of(place), shared.array.byte_at(place))
   } by {
     if found is some(shared) {
+      // The first shared element is in the first view's selection, so that view reaches it.
       covers_all_its_elements(first, one, shared.first_place())
+
+      // So does the second view.
       covers_all_its_elements(second, other, shared.first_place())
     }
   }

@@ -191,6 +191,8 @@ pub fn Selection.dimensions(self) -> List<Dimension> {
 // Returns the elements that are in both selections of one array, or none if there aren't any.
 pub fn Selection.shared_with(self, other: Selection) -> Selection? {
   proved require @array == other.array
+  claim terminates
+  claim never panics
   claim if result is some(shared) {
     shared.array == @array and shared.has(shared.first_place()) and every d in 0..@indexes.size {
       are_common(shared.indexes[d], @indexes[d], other.indexes[d])

@@ -99,13 +99,25 @@ Proved of comparing two views, for any views and work limit:
 - A clash's indexes are within both views, and reach the byte that it names.
 - The search ends within the limit, however large the views are. With a limit of N, it solves at
   most N equations in two unknowns, and its recursion makes at most N + 1 calls. The time that each
-  of those takes, and the sorting of the dimensions beforehand, aren't part of that bound.
+  of those takes, and the sorting of the dimensions beforehand, aren't part of that bound. Two views
+  of one array aren't searched, and take at most one such equation for each dimension instead.
 - A pair is decided if the limit is high enough. For 2 to 1,000 dimensions between the two views,
   with counts of at most c, 2n(c + 1)^(n - 2) steps will do. So the default decides any two views of
   one dimension each, and two views of two dimensions each if no count is over 110.
-- `compare` only succeeds if no two of the views that it picked share a byte.
+- `compare` only succeeds if no two of the views that it picked share a byte, other than a pair in
+  which it was told that one was cut from the other, at any depth.
 
-Proved of a plan, for any views, jobs and work limit:
+Proved of arrays and slices, of any size:
+
+- An array that's accepted has the counts and steps that its declaration calls for, and lies within
+  the buffer. No two of its elements share a byte.
+- A pick is accepted just when it lies within its parent's count. It keeps exactly the parent's
+  indexes at the positions that it names, and leaves the other axes as they were.
+- An array or a slice covers every byte of the elements that it picks, and no other byte.
+- Two views of one array are never undecided, and their clash is at the lowest byte that they share.
+  The elements that are worked out for `they share` are exactly those that are in both.
+
+Proved of a plan, for views of any kind, and any jobs and work limit:
 
 - If two jobs share a byte and either writes it, the one that's listed first gets an earlier batch.
   They keep their order across each pair that the plan lists as undecided, too.
@@ -123,11 +135,14 @@ take the standard library's claims as given.
 The proofs start from the views and jobs that were read, and stop before the results become text.
 These are only tested:
 
-- **Reading the input,** and picking the views that `compare` names. Generated views and jobs are
-  written as text, and have to read back the same. With a stray character in a word, or an odd line
-  ending, an input has to be refused or be read whole.
+- **Reading the input,** picking the views that `compare` names, and telling it which view was cut
+  from which. Generated views and jobs are written as text, and have to read back the same, and
+  generated arrays and slices have to cover the bytes that a model lists. With a stray character in
+  a word, or an odd line ending, an input of plain views has to be refused or be read whole.
+- **That every valid array is accepted,** up to the buffer's last byte.
 - **Printing, and the exit codes otherwise.** Generated text goes through the whole command. Every
-  clash, batch, reason and exit code is checked against a model that lists every byte.
-- **That large slices of one array get decided.** The proved bound is far too loose to show it.
-  20,000 generated pairs, from arrays of up to 6 axes, each get the right answer within 100 steps.
+  clash, `they share`, skipped pair, batch, reason and exit code is checked against a model that
+  lists every byte.
+- **That large plain views of one nested layout get decided.** The proved bound is far too loose to
+  show it. 20,000 generated pairs, with up to 6 axes, each get the right answer within 100 steps.
 - **The exact number of steps** that a search takes, the default limit of 100,000, and the speed.

@@ -1,7 +1,10 @@
 # Notes
 
 ## Open questions
-None.
+- With `--batch-size`, is "the batch that it gets today" counted from where the earlier jobs really
+  went? It's taken to be. If it meant the job's batch in the plan without the option, a job could
+  run beside or ahead of a moved job that it clashes with, against rule 4. So a job that only
+  follows a moved job gives that clash as its reason, even if the batch before its own is also full.
 
 ## Rules that must always hold
 1. Two views are never called apart if they share a byte.
@@ -9,11 +12,14 @@ None.
 3. A pair that's left undecided at the work limit is treated as clashing.
 4. If two jobs share a byte and either one writes it, the one that was listed first runs in an
    earlier batch, whichever kinds of view they use.
-5. Every job is in exactly one batch, and it's the earliest that the clashes allow.
+5. Every job is in exactly one batch. It's the earliest that the clashes allow, given where the jobs
+   before it went, and in which those jobs have left room.
 6. The search for one pair ends within the work limit, however large the views are.
 7. An array or a slice covers every byte of the elements that it picks, and no other byte.
 8. Two views of one array are never undecided, and `they share` names exactly the elements that are
    in both.
+9. No batch is empty. With `--batch-size N`, none has more than N jobs, and one that's called full
+   has exactly N.
 
 ## Other rules
 - Bytes are numbered from 0 to 2^62 - 1, and a view or an array that reaches outside those is
@@ -34,6 +40,8 @@ None.
   printed once for a pair of views, however many jobs use them, in the order in which the views
   were declared.
 - A batch lists its jobs in their original order. With no jobs, `plan` prints nothing.
+- `--batch-size` belongs to `plan`, so it comes after that word. Like every other number, N is at
+  most 2^63 - 1.
 - Views that are empty, that start at the same byte or whose ranges don't meet take no steps, so
   they're decided even with `--work-limit 0`.
 - A search that would go over 1,000 levels deep is undecided, whatever the work limit. That takes

@@ -1,22 +1,26 @@
 // Arranges jobs into batches. A batch's jobs may run at once, after the batch before has ended.
 import ./jobs { Access, Clash, Job, have_known_views, is_listed }
+import ./room { Batch, BatchSize, Room }
 
 part proofs/batches
 
 // Why a job isn't in an earlier batch: its access `own` clashes with `theirs`, an access of `job`.
 pub data Wait { job: Size, theirs: Access, own: Access }
 
-pub type Batch = Int where it >= 1
+// The first batch that a job's clashes allow, given where the jobs before it went. It only waits
+// for nothing if that's batch 1.
+pub data Earliest { batch: Batch, wait: Wait? }
 
-// Only the jobs in the first batch wait for nothing.
-pub data Placement { batch: Batch, wait: Wait? }
+// A job is only later than its earliest batch for lack of room.
+pub data Placement { batch: Batch, earliest: Earliest }
 
 // One of the two accesses is a write, and there's a clash between their views.
 pub spec fn conflict(clashes: [Clash], a: Access, b: Access) -> Bool {
   (a.writes or b.writes) and is_listed(clashes, a.view, b.view)
 }
 
-// The job `later` is in a later batch than each job before it that it conflicts with.
+// The job `later` is in a later batch than each job before it that it conflicts with, and so is its
+// earliest batch.
 pub spec fn keeps_order(
   jobs: [Job],
   clashes: [Clash],
@@ -25,17 +29,21 @@ pub spec fn keeps_order(
 ) -> Bool {
   0 <= later < min(jobs.size, placements.size) and every earlier in 0..later {
     every a in jobs[earlier].accesses, b in jobs[later].accesses {
-      if conflict(clashes, a, b) { placements[earlier].batch < placements[later].batch }
+      if conflict(clashes, a, b) {
+        placements[earlier].batch < placements[later].earliest.batch <= placements[later].batch
+      }
     }
   }
 }
 
-// The job is in the first batch, or it names a conflict with an earlier job in the batch before.
+// The job's earliest batch is the first, or it names a conflict with an earlier job in the batch
+// before that.
 pub spec fn is_earliest(jobs: [Job], clashes: [Clash], placements: [Placement], id: Int) -> Bool {
   if not 0 <= id < min(jobs.size, placements.size) { return false }
-  wait = placements[id].wait else return placements[id].batch == 1
+  earliest = placements[id].earliest
+  wait = earliest.wait else return earliest.batch == 1
   wait.job < id
-    and placements[id].batch == placements[wait.job].batch + 1
+    and earliest.batch == placements[wait.job].batch + 1
     and jobs[wait.job].accesses.has(wait.theirs)
     and jobs[id].accesses.has(wait.own)
     and conflict(clashes, wait.theirs, wait.own)
@@ -71,7 +79,7 @@ fn later_of(known: Visit?, visit: Visit) -> Visit {
 }
 
 // Returns the earliest batch that's after every visit that the job clashes with.
-fn place(job: Job, neighbors: [List<Size>], latest: [Latest]) -> Placement {
+fn earliest_for(job: Job, neighbors: [List<Size>], latest: [Latest]) -> Earliest {
   proved require job.has_known_views(neighbors.size) and can_follow(neighbors, latest)
   claim is_explained(result, job, neighbors, latest)
   claim every own in job.accesses {
@@ -79,17 +87,17 @@ fn place(job: Job, neighbors: [List<Size>], latest: [Latest]) -> Placement {
       and every view in neighbors[own.view] { is_after(result.batch, own, view, latest) }
   }
 
-  var placement = Placement { batch: 1, wait: none }
+  var earliest = Earliest { batch: 1, wait: none }
   for own in job.accesses {
     for view in neighbors[own.view] {
-      if latest[view].blocker_of(own) is some(visit) and visit.batch >= placement.batch {
+      if latest[view].blocker_of(own) is some(visit) and visit.batch >= earliest.batch {
         wait = Wait { job: visit.job, theirs: visit.access, own }
-        placement = Placement { batch: visit.batch + 1, wait }
+        earliest = Earliest { batch: visit.batch + 1, wait }
       }
     }
   }
 
-  placement
+  earliest
 }
 
 fn record(edit latest: [Latest], id: Size, job: Job, batch: Batch) {
@@ -106,7 +114,12 @@ fn record(edit latest: [Latest], id: Size, job: Job, batch: Batch) {
 }
 
 // Returns a placement for each job. Every clash counts, whether it was found or left undecided.
-pub fn arrange(view_count: Size, jobs: [Job], clashes: [Clash]) -> List<Placement> {
+pub fn arrange(
+  view_count: Size,
+  jobs: [Job],
+  clashes: [Clash],
+  batch_size: BatchSize?,
+) -> List<Placement> {
   proved require have_known_views(jobs, view_count)
   proved require every clash in clashes { max(clash.first, clash.second) < view_count }
   claim result.size == jobs.size
@@ -115,6 +128,7 @@ pub fn arrange(view_count: Size, jobs: [Job], clashes: [Clash]) -> List<Placemen
 
   neighbors = neighbors_of(view_count, clashes)
   var latest = List.filled(view_count, Latest {}), placements = List<Placement>()
+  var room = Room(batch_size)
   for id, job in jobs {
     invariant placements.size == id and latest.size == view_count
     invariant every done in 0..id { placements[done].batch <= done + 1 }
@@ -130,9 +144,12 @@ pub fn arrange(view_count: Size, jobs: [Job], clashes: [Clash]) -> List<Placemen
 
     invariant every view in 0..view_count { are_real(latest[view], view, jobs, placements) }
 
-    placement = place(job, neighbors, latest)
-    record(edit latest, id, job, placement.batch)
-    placements.push(placement)
+    earliest = earliest_for(job, neighbors, latest)
+    batch = room.add_job(earliest.batch)
+
+    // Later jobs have to follow the batch that this one really got.
+    record(edit latest, id, job, batch)
+    placements.push(Placement { batch, earliest })
   }
 
   placements

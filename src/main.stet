@@ -8,6 +8,7 @@ import ./input { BadLine, Input }
 import ./pairs { are_all_apart, compare_pairs }
 import ./plans
 import ./report
+import ./room { BatchSize }
 import ./views { View }
 
 // Finds the bytes that strided views of one buffer share, and groups jobs that can run together.
@@ -24,13 +25,18 @@ data Options {
 }
 
 type Command =
-  | plan(file: cli.FileOrDash)  // print the jobs' clashes, and then their batches
+  | plan(file: cli.FileOrDash, PlanOptions)  // print the jobs' clashes, and then their batches
   | compare(file: cli.FileOrDash, views: ViewNames)  // compare the named views, or all, in pairs
+
+data PlanOptions {
+  batch_size: BatchSize?,  // put at most N jobs in a batch
+}
 
 type WorkLimit = Int where it >= 0
 type ViewNames = List<Text> where it.size != 1, "needs two or more views, or none to compare all"
 
 Options is cli.Cli { work_limit as "--work-limit N", command as "COMMAND" }
+PlanOptions is cli.Cli { batch_size as "--batch-size N" }
 
 // The user has to mend something in the input or on the command line.
 type Refusal { message: Text }
@@ -42,8 +48,8 @@ fn read_input(file: cli.FileOrDash) -> Input {
   }
 }
 
-fn run_plan(given: Input, work_limit: Int) {
-  plan = plans.make_plan(given.views, given.jobs, work_limit)
+fn run_plan(given: Input, work_limit: Int, batch_size: BatchSize?) {
+  plan = plans.make_plan(given.views, given.jobs, work_limit, batch_size)
   io.with_stdout(print => report.print_plan(given.views, given.jobs, plan, print))
 }
 
@@ -75,8 +81,8 @@ fn run_compare(views: [View], ids: [Size], parents: [Size?], work_limit: Int) ->
 
 fn run(options: Options) -> u8 {
   match options.command {
-    :plan(file) => {
-      run_plan(read_input(file), options.work_limit)
+    :plan(file, PlanOptions { batch_size }) => {
+      run_plan(read_input(file), options.work_limit, batch_size)
       0
     }
     :compare(file, names) => {

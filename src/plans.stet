@@ -1,12 +1,13 @@
 // A plan is the clashes among some jobs, and the batches that follow from them.
 import ./batches { Placement, arrange, is_earliest, keeps_order }
 import ./jobs { Clash, Job, are_in_order, find_clashes, have_known_views }
+import ./room { BatchSize }
 import ./views { View, are_apart, compare }
 
 // There's a placement for each job, in the jobs' order.
 pub data Plan { clashes: List<Clash>, placements: List<Placement> }
 
-pub fn make_plan(views: [View], jobs: [Job], work_limit: Int) -> Plan {
+pub fn make_plan(views: [View], jobs: [Job], work_limit: Int, batch_size: BatchSize?) -> Plan {
   proved require have_known_views(jobs, views.size)
   claim terminates
 
@@ -23,8 +24,8 @@ pub fn make_plan(views: [View], jobs: [Job], work_limit: Int) -> Plan {
   claim are_in_order(result.clashes)
   claim every clash in result.clashes { clash.matters_to(jobs) }
 
-  // Every job has one batch. It's the earliest that keeps the order across every clash, whether
-  // that was found or left undecided.
+  // Every job has one batch. Its earliest is the first that keeps the order across every clash,
+  // whether that was found or left undecided.
   claim result.placements.size == jobs.size
   claim every id in 0..jobs.size {
     keeps_order(jobs, result.clashes, result.placements, id)
@@ -43,6 +44,6 @@ pub fn make_plan(views: [View], jobs: [Job], work_limit: Int) -> Plan {
   }
 
   clashes = find_clashes(views, jobs, work_limit)
-  placements = arrange(views.size, jobs, clashes)
+  placements = arrange(views.size, jobs, clashes, batch_size)
   Plan { clashes, placements }
 }

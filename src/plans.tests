@@ -5,7 +5,7 @@ const plenty = 1_000_000
 type LowLimit = Int where 0 <= it <= 30
 
 fn batches_of(views: [View], jobs: [Job], work_limit: Int = plenty) -> List<Int> {
-  make_plan(views, jobs, work_limit).placements.map(placement => placement.batch)
+  make_plan(views, jobs, work_limit, none).placements.map(placement => placement.batch)
 }
 
 fn must_keep_order(views: [View], earlier: Job, later: Job) -> Bool {

@@ -1,6 +1,6 @@
 // Words the results.
 import ./arrays
-import ./batches { Wait, is_earliest }
+import ./batches { Placement, Wait, is_earliest }
 import ./divisors { Progression }
 import ./jobs { Access, Job, have_known_views }
 import ./picks { are_on_axis }
@@ -52,13 +52,17 @@ fn access_text(views: [View], access: Access) -> Text {
   "{if access.writes { "writes" } else { "reads" }} {views[access.view].name}"
 }
 
-fn job_line(views: [View], jobs: [Job], id: Size, wait: Wait?) -> Text {
+fn job_line(views: [View], jobs: [Job], id: Size, placement: Placement) -> Text {
   proved require id < jobs.size
-  proved require if wait is some(why) {
+  proved require if placement.earliest.wait is some(why) {
     why.job < jobs.size and max(why.theirs.view, why.own.view) < views.size
   }
 
-  Wait { job, theirs, own } = wait else return "  {jobs[id].name}\n"
+  if placement.batch > placement.earliest.batch {
+    return "  {jobs[id].name} (batch {placement.batch - 1} is full)\n"
+  }
+
+  Wait { job, theirs, own } = placement.earliest.wait else return "  {jobs[id].name}\n"
   cause = "{jobs[job].name} {access_text(views, theirs)}"
   "  {jobs[id].name} ({access_text(views, own)} after {cause})\n"
 }
@@ -81,6 +85,6 @@ pub fn print_plan<E>(views: [View], jobs: [Job], plan: Plan, print: fn([u8]) fai
     placement = plan.placements[id]
     if placement.batch != batch { print("batch {placement.batch}\n") }
     batch = placement.batch
-    print(job_line(views, jobs, id, placement.wait))
+    print(job_line(views, jobs, id, placement))
   }
 }

@@ -27,13 +27,13 @@ spec fn is_after(batch: Int, own: Access, view: Size, latest: [Latest]) -> Bool 
 }
 
 spec fn is_explained(
-  placement: Placement,
+  earliest: Earliest,
   job: Job,
   neighbors: [List<Size>],
   latest: [Latest],
 ) -> Bool {
-  wait = placement.wait else return placement.batch == 1
-  placement.batch > 1
+  wait = earliest.wait else return earliest.batch == 1
+  earliest.batch > 1
     and job.accesses.has(wait.own)
     and wait.own.view < neighbors.size
     and any view in neighbors[wait.own.view] {
@@ -41,7 +41,7 @@ spec fn is_explained(
         and latest[view].blocker_of(wait.own) is some(visit)
         and visit.job == wait.job
         and visit.access == wait.theirs
-        and visit.batch + 1 == placement.batch
+        and visit.batch + 1 == earliest.batch
     }
 }
 

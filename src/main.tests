@@ -545,6 +545,43 @@ test "all that's printed is true of a busy input" with scenarios {
   })
 }
 
+// Tries every batch size up to the least that no batch exceeds, which has to change nothing.
+fn expect_true_output_at_each_size(views: [View], jobs: [Job], work_limit: Int?) {
+  input = input_text(views, jobs)
+  unlimited = run_on(input, "plan -", work_limit)
+  batches = unlimited.stdout.split_text("batch ").list()
+  largest = batches.map(batch => batch.count("\n  ")).max() else 0
+  for size in 1..largest {
+    planned = run_on(input, "plan --batch-size {size} -", work_limit)
+    expect planned.exit_code == 0
+    expect planned.stdout.cut_text("batch 1\n").0 == unlimited.stdout.cut_text("batch 1\n").0
+    expect_true_plan(planned.stdout, views, jobs, size)
+  }
+
+  for size in [max(largest, 1), Int.max_value()] {
+    expect run_on(input, "plan --batch-size {size} -", work_limit) == unlimited
+  }
+}
+
+test "all that's printed is true at any batch size" (world: SmallWorld, work_limit: LowLimit?)
+    with scenarios {
+  with_tool(() => expect_true_output_at_each_size(world.views(), world.jobs(), work_limit))
+}
+
+test "all that's printed is true of a busy input at any batch size" with scenarios {
+  with_tool(() => {
+    var rng = random.new(11)
+    for round in 0..30 {
+      (views, jobs) = busy_world(edit rng)
+      expect_true_output_at_each_size(
+        views,
+        jobs,
+        if round % 2 == 0 { none } else { rng.below(12) },
+      )
+    }
+  })
+}
+
 // Runs each command on some arrays and slices, with a plain view after them.
 fn expect_true_output_for_slices(plain: View, work_limit: Int?, edit rng: random.Rng) {
   listed = any_listed_views(edit rng)

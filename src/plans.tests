@@ -3,9 +3,15 @@ import ./model { SmallWorld, every_byte, job_of, reads, share_a_byte, view_of, w
 const plenty = 1_000_000
 
 type LowLimit = Int where 0 <= it <= 30
+type SmallSize = Int where 1 <= it <= 3
 
-fn batches_of(views: [View], jobs: [Job], work_limit: Int = plenty) -> List<Int> {
-  make_plan(views, jobs, work_limit, none).placements.map(placement => placement.batch)
+fn batches_of(
+  views: [View],
+  jobs: [Job],
+  work_limit: Int = plenty,
+  batch_size: BatchSize? = none,
+) -> List<Int> {
+  make_plan(views, jobs, work_limit, batch_size).placements.map(placement => placement.batch)
 }
 
 fn must_keep_order(views: [View], earlier: Job, later: Job) -> Bool {
@@ -44,12 +50,13 @@ fn run_jobs(views: [View], jobs: [Job], order: [Int]) -> (List<List<Int?>>, Map<
   (seen, buffer)
 }
 
-test "at any work limit, running by batches reads and leaves the same bytes" (
+test "at any work limit and batch size, running by batches reads and leaves the same bytes" (
   world: SmallWorld,
   work_limit: LowLimit,
+  batch_size: SmallSize?,
 ) {
   (views, jobs) = (world.views(), world.jobs())
-  batches = batches_of(views, jobs, work_limit)
+  batches = batches_of(views, jobs, work_limit, batch_size)
   listed = List.filled_by(jobs.size, id => Int(id))
   backward_in_each_batch = listed.sorted_by(id => (batches[id], -id))
   expect run_jobs(views, jobs, backward_in_each_batch) == run_jobs(views, jobs, listed)
@@ -69,6 +76,13 @@ test "a later reader in an earlier batch doesn't hide an earlier reader" {
     job_of([writes(0)]),
   ]
   expect batches_of(views, jobs) == [1, 2, 1, 3]
+}
+
+test "a move delays a whole chain of jobs" {
+  chain = [writes(0), reads(0), writes(0)].map(access => job_of([access]))
+  jobs = [job_of([]), job_of([])] + chain
+  expect batches_of([view_of(0, [])], jobs) == [1, 1, 1, 2, 3]
+  expect batches_of([view_of(0, [])], jobs, batch_size: 2) == [1, 1, 2, 3, 4]
 }
 
 test "jobs keep their order across an undecided pair" {

@@ -153,10 +153,15 @@ fn reasons(views: [View], listed: Set<(Int, Int)>, earlier: Job, later: Job) -> 
   found
 }
 
-// A job's earliest batch, and each true line that it could have there.
+// A job's batch, and each true line that it could have there.
 data Expected { batch: Int, lines: List<Text> }
 
-fn expected_jobs(views: [View], jobs: [Job], listed: Set<(Int, Int)>) -> List<Expected> {
+fn expected_jobs(
+  views: [View],
+  jobs: [Job],
+  listed: Set<(Int, Int)>,
+  batch_size: Int?,
+) -> List<Expected> {
   var expected = List<Expected>()
   for id, job in jobs {
     var own = Expected { batch: 1, lines: ["  {job.name}"] }
@@ -168,6 +173,10 @@ fn expected_jobs(views: [View], jobs: [Job], listed: Set<(Int, Int)>) -> List<Ex
       }
     }
 
+    while batch_size == expected.count(other => other.batch == own.batch) {
+      own = Expected { batch: own.batch + 1, lines: ["  {job.name} (batch {own.batch} is full)"] }
+    }
+
     expected.push(own)
   }
 
@@ -175,13 +184,14 @@ fn expected_jobs(views: [View], jobs: [Job], listed: Set<(Int, Int)>) -> List<Ex
 }
 
 // Checks every line of the output of `plan`.
-pub fn expect_true_plan(stdout: Str, views: [View], jobs: [Job]) {
+pub fn expect_true_plan(stdout: Str, views: [View], jobs: [Job], batch_size: Int? = none) {
   (clash_text, batch_text) = match stdout.cut_text("\n\n") {
     (before, some(after)) => (before, after)
     (all, none) => ("", all)
   }
 
-  expected = expected_jobs(views, jobs, checked_clashes(clash_text.lines(), views, jobs))
+  listed = checked_clashes(clash_text.lines(), views, jobs)
+  expected = expected_jobs(views, jobs, listed, batch_size)
   lines = batch_text.lines()
   var at = 0
   for batch in 1..=(expected.map(job => job.batch).max() else 0) {

@@ -49,6 +49,31 @@ pub spec fn is_earliest(jobs: [Job], clashes: [Clash], placements: [Placement], 
     and conflict(clashes, wait.theirs, wait.own)
 }
 
+pub spec fn jobs_in(placements: [Placement], batch: Int) -> Int {
+  placements.count(placement => placement.batch == batch)
+}
+
+// No batch up to the last is empty, and none has more jobs than the limit.
+pub spec fn have_allowed_sizes(placements: [Placement], batch_size: BatchSize?) -> Bool {
+  every placement in placements {
+    every batch in 1..=placement.batch { jobs_in(placements, batch) >= 1 }
+  }
+    and if batch_size is some(most) {
+      every batch: Int { jobs_in(placements, batch) <= most }
+    } else {
+      true
+    }
+}
+
+// The job is in its earliest batch, or the jobs before it had filled each one that it passed.
+pub spec fn only_passes_full(placements: [Placement], batch_size: BatchSize?, id: Int) -> Bool {
+  0 <= id < placements.size
+    and placements[id].earliest.batch <= placements[id].batch
+    and every passed in placements[id].earliest.batch..placements[id].batch {
+      batch_size is some(most) and jobs_in(placements[..id], passed) == most
+    }
+}
+
 // Lists the views that each view clashes with.
 fn neighbors_of(view_count: Size, clashes: [Clash]) -> List<List<Size>> {
   proved require every clash in clashes { max(clash.first, clash.second) < view_count }
@@ -125,13 +150,18 @@ pub fn arrange(
   claim result.size == jobs.size
   claim every id in 0..jobs.size { keeps_order(jobs, clashes, result, id) }
   claim every id in 0..jobs.size { is_earliest(jobs, clashes, result, id) }
+  claim every id in 0..jobs.size { only_passes_full(result, batch_size, id) }
+  claim have_allowed_sizes(result, batch_size)
 
   neighbors = neighbors_of(view_count, clashes)
   var latest = List.filled(view_count, Latest {}), placements = List<Placement>()
   var room = Room(batch_size)
   for id, job in jobs {
     invariant placements.size == id and latest.size == view_count
-    invariant every done in 0..id { placements[done].batch <= done + 1 }
+    invariant room.limit == batch_size and room.batch_count() <= id
+    invariant every done in 0..id { placements[done].batch <= room.batch_count() }
+    invariant every batch: Int { room.size_of(batch) == jobs_in(placements, batch) }
+    invariant every done in 0..id { only_passes_full(placements, batch_size, done) }
 
     // The jobs so far keep their order, and placing a later job can't change that.
     invariant every done in 0..id { keeps_order(jobs, clashes, placements, done) }
@@ -145,11 +175,11 @@ pub fn arrange(
     invariant every view in 0..view_count { are_real(latest[view], view, jobs, placements) }
 
     earliest = earliest_for(job, neighbors, latest)
-    batch = room.add_job(earliest.batch)
+    placement = Placement { batch: room.add_job(earliest.batch), earliest }
 
     // Later jobs have to follow the batch that this one really got.
-    record(edit latest, id, job, batch)
-    placements.push(Placement { batch, earliest })
+    record(edit latest, id, job, placement.batch)
+    placements.push(placement)
   }
 
   placements

@@ -1,5 +1,7 @@
 // A plan is the clashes among some jobs, and the batches that follow from them.
-import ./batches { Placement, arrange, is_earliest, keeps_order }
+import ./batches {
+  Placement, arrange, have_allowed_sizes, is_earliest, jobs_in, keeps_order, only_passes_full,
+}
 import ./jobs { Clash, Job, are_in_order, find_clashes, have_known_views }
 import ./room { BatchSize }
 import ./views { View, are_apart, compare }
@@ -30,6 +32,17 @@ pub fn make_plan(views: [View], jobs: [Job], work_limit: Int, batch_size: BatchS
   claim every id in 0..jobs.size {
     keeps_order(jobs, result.clashes, result.placements, id)
       and is_earliest(jobs, result.clashes, result.placements, id)
+  }
+
+  // It only runs later than that for lack of room, and then takes the first batch that has some.
+  claim every id in 0..jobs.size { only_passes_full(result.placements, batch_size, id) }
+  claim have_allowed_sizes(result.placements, batch_size)
+
+  // The batch that such a job calls full has exactly as many jobs as the limit, in the final plan.
+  claim every placement in result.placements {
+    if placement.batch != placement.earliest.batch {
+      batch_size is some(most) and jobs_in(result.placements, placement.batch - 1) == most
+    }
   }
 
   // Whatever the search finds, a job never runs beside or ahead of an earlier one if either writes

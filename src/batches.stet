@@ -158,6 +158,8 @@ pub fn arrange(
   var room = Room(batch_size)
   for id, job in jobs {
     invariant placements.size == id and latest.size == view_count
+
+    // Each job opens at most one batch, so a batch's number can't overflow.
     invariant room.limit == batch_size and room.batch_count() <= id
     invariant every done in 0..id { placements[done].batch <= room.batch_count() }
     invariant every batch: Int { room.size_of(batch) == jobs_in(placements, batch) }

@@ -27,6 +27,32 @@ Build it with `stet build`, which writes tmp/main.
 another job uses the other. Then come the batches. Run each batch's jobs together, once the batch
 before has ended. A job that has to wait gives one reason why.
 
+## Limiting a batch's size
+
+    $ tmp/main plan --batch-size 2 - <<END
+    view x start=0 byte=8*1
+    view y start=8 byte=8*1
+    job look reads=y
+    job plot reads=y
+    job fill writes=x
+    job sum  reads=x
+    END
+    clash at byte 0: x[byte=0] and x[byte=0]
+
+    batch 1
+      look
+      plot
+    batch 2
+      fill (batch 1 is full)
+    batch 3
+      sum (reads x after fill writes x)
+
+With `--batch-size N`, where N is at least 1, no batch has more than N jobs. Jobs take their places
+in the order in which they're listed. Each goes in the earliest batch that its clashes allow, given
+where the jobs before it went. If that's full, it moves to the first later one with room, and says
+that the batch just before its own is full. The plan needn't have the fewest batches, and takes
+about as long to make with any N.
+
 ## Comparing views
 
     $ tmp/main compare examples/telescope.txt core outer hydrogen
@@ -117,13 +143,17 @@ Proved of arrays and slices, of any size:
 - Two views of one array are never undecided, and their clash is at the lowest byte that they share.
   The elements that are worked out for `they share` are exactly those that are in both.
 
-Proved of a plan, for views of any kind, and any jobs and work limit:
+Proved of a plan, for views of any kind, and any jobs, work limit and batch size:
 
 - If two jobs share a byte and either writes it, the one that's listed first gets an earlier batch.
   They keep their order across each pair that the plan lists as undecided, too.
-- Every job gets one batch, the earliest that the plan's clashes and undecided pairs allow. A job
-  that waits is given a reason: an earlier job, in the batch just before, and a pair from that list
-  that the two use, with at least one of them writing.
+- Every job gets one batch. It's the earliest that the plan's clashes and undecided pairs allow,
+  given where the jobs before it went, and that those jobs haven't filled.
+- No batch is empty, or has more jobs than the batch size.
+- If a job moved for lack of room, the batch just before its own has exactly that many jobs. With no
+  batch size, no job moves.
+- Any other job that waits is given a reason: an earlier job, in the batch just before, and a pair
+  from the plan's list that the two use, with at least one of them writing.
 - That list has a pair of views only if one job writes one and another job uses the other. It has
   the pair once, in the views' order, with the clash or the `undecided` that comparing them gives.
 - Making a plan always ends.
@@ -143,6 +173,8 @@ These are only tested:
 - **Printing, and the exit codes otherwise.** Generated text goes through the whole command. Every
   clash, `they share`, skipped pair, batch, reason and exit code is checked against a model that
   lists every byte.
+- **That a batch size changes nothing else.** At each size, a generated plan has to print the same
+  clash and undecided lines, and at a size that no batch exceeds, the same output as without one.
 - **That large plain views of one nested layout get decided.** The proved bound is far too loose to
   show it. 20,000 generated pairs, with up to 6 axes, each get the right answer within 100 steps.
 - **The exact number of steps** that a search takes, the default limit of 100,000, and the speed.

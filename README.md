@@ -127,11 +127,12 @@ Proved of comparing two views, for any views and work limit:
   most N equations in two unknowns, and its recursion makes at most N + 1 calls. The time that each
   of those takes, and the sorting of the dimensions beforehand, aren't part of that bound. Two views
   of one array aren't searched, and take at most one such equation for each dimension instead.
-- A pair is decided if the limit is high enough. For 2 to 1,000 dimensions between the two views,
-  with counts of at most c, 2n(c + 1)^(n - 2) steps will do. So the default decides any two views of
-  one dimension each, and two views of two dimensions each if no count is over 110.
-- `compare` only succeeds if no two of the views that it picked share a byte, other than a pair in
-  which it was told that one was cut from the other, at any depth.
+- A pair with up to 1,000 dimensions in all is decided if the limit is high enough. For n of them,
+  from 2 up, with counts of at most c, 2n(c + 1)^(n - 2) steps will do. So the default decides any
+  two views of one dimension each, and two views of two dimensions each if no count is over 110.
+  `byte` counts as a dimension, so an array with one axis has two.
+- `compare` only exits with 0 if no two of the views that it picked share a byte. That leaves out
+  the pairs that it skips because one view was cut from the other.
 
 Proved of arrays and slices, of any size:
 
@@ -147,25 +148,28 @@ Proved of a plan, for views of any kind, and any jobs, work limit and batch size
 
 - If two jobs share a byte and either writes it, the one that's listed first gets an earlier batch.
   They keep their order across each pair that the plan lists as undecided, too.
-- Every job gets one batch. It's the earliest that the plan's clashes and undecided pairs allow,
-  given where the jobs before it went, and that those jobs haven't filled.
+- Every job gets one batch. Given where the jobs before it went, it's the first that has room and
+  that the plan's clashes and undecided pairs allow.
 - No batch is empty, or has more jobs than the batch size.
-- If a job moved for lack of room, the batch just before its own has exactly that many jobs. With no
-  batch size, no job moves.
-- Any other job that waits is given a reason: an earlier job, in the batch just before, and a pair
-  from the plan's list that the two use, with at least one of them writing.
-- That list has a pair of views only if one job writes one and another job uses the other. It has
+- If a job moved for lack of room, the batch just before its own is exactly full. With no batch
+  size, no job moves.
+- Any other job that waits is given a reason: an earlier job in the batch just before, and a view
+  that each of the two uses. The plan lists those views as clashing or undecided, and at least one
+  of the two jobs writes its view.
+- A plan only lists a pair of views if one job writes one and another job uses the other. It lists
   the pair once, in the views' order, with the clash or the `undecided` that comparing them gives.
-- Making a plan always ends.
+- Making a plan always ends. How long it takes isn't proved.
 
 Proved of the whole program: no input makes it panic, so no arithmetic overflows and no index is out
 of range. It can still run out of memory. No rule above rests on a check at run time. The proofs
 take the standard library's claims as given.
 
-The proofs start from the views and jobs that were read, and stop before the results become text.
-These are only tested:
+The proofs start from the views, jobs and options that were read, and stop before the results become
+text. These are only tested:
 
-- **Reading the input,** picking the views that `compare` names, and telling it which view was cut
+- **That the batch size and work limit that you give are the ones that get used,** and that a bad
+  one is refused.
+- **Reading the input,** picking the views that `compare` names, and recording which view was cut
   from which. Generated views and jobs are written as text, and have to read back the same, and
   generated arrays and slices have to cover the bytes that a model lists. With a stray character in
   a word, or an odd line ending, an input of plain views has to be refused or be read whole.

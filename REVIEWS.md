@@ -54,3 +54,69 @@ README.md or NOTES.md names each of these, so they aren't counted as bugs.
 - The same input twice, a link, a pipe, a folder, the program's own output as its input, and a full
   or closed output. A file that's cut short within a view's name, as from `reads=t12` to
   `reads=t1`, is planned as it stands if both views exist. The format has no way to tell.
+
+## 2027-01-07, of commit 5aced40
+
+A second review of the same code, which looked where the first didn't. One more bug, of speed. No
+wrong answer and no panic turned up. The first review's bug is still there (6 s at 50,000).
+
+### Bug: `plan` takes minutes when jobs read overlapping slices that no job writes
+
+Each of 400,000 jobs averages all the times so far, and writes one element of another array:
+
+    awk 'BEGIN {
+      n = 400000
+      print "array mean start=0 element=8 time=" n
+      print "array power start=" 8 * n " element=8 time=" n
+      for (t = 0; t < n; t++) {
+        print "slice past" t " of=power time=:" t + 1
+        print "slice m" t " of=mean time=" t
+        print "job average" t " reads=past" t " writes=m" t
+      }
+    }' > means.txt
+    tmp/main plan means.txt > plan.txt
+
+- **The right answer** is one batch and no clashes, in a second or two. Nothing writes `power`, no
+  written slice's range meets another's, and the ticket expects plans of 400,000 jobs. If each job
+  reads all of `power` instead, the same plan comes out in 1.3 s.
+- **The program** printed that plan after 274 s. It took 4 s for 50,000 jobs, and 18 s for 100,000.
+  If each job declares its own slice for the same 512 bytes of a table, 400,000 jobs take 234 s,
+  against 1.5 s when they share one name for it.
+
+This is like the first review's interleaved views that are only read, which it left to the owner.
+It's counted here because each of these slices is one unbroken run of bytes. README.md says that
+`plan` pairs views whose ranges meet, but only warns that interleaved ones are slow.
+
+### For the owner to decide
+
+README.md or SPEC.md allows each of these, so they aren't counted as bugs.
+
+- **Writing each channel and then reading each time gives a plan that's too large to make.** Each
+  channel clashes with each time. With 4,096 channels and 4,000 times, `plan` took 20 s and 2.9 GB
+  of memory, and printed 2.8 GB of clashes ahead of the batches. At that rate, the telescope's
+  100,000 times would need about 70 GB of each. There's no way to ask for the batches alone. Held to
+  500 MB, the program printed no plan and exited with 102, which README.md doesn't list.
+- **The default work limit leaves a few ordinary pairs undecided,** so a job can wait for no reason.
+  That was 79 of 728,000 pairs of slices, of arrays that lay out the same memory in different ways.
+  Here `compare FILE x y` is undecided, and says `apart` with `--work-limit 1000000`:
+
+      array a start=0 element=8 time=100000 antenna=64 channel=4096
+      array b start=0 element=8 channel=4096 antenna=64 time=100000
+      slice x of=a antenna=0::2 channel=3205:3960
+      slice y of=b channel=13::16 antenna=1::5 time=41649:43471
+
+### What was tried
+
+- Plain views that don't nest: transposed, skewed as for dedispersion, diagonal, tiled, reversed,
+  sliding windows and FFT butterflies. 61,000 pairs in a 2 MB buffer all agreed with a bitmap of
+  their bytes. Of 245,000 at the telescope's size, every clash's indexes were right, and 0.6% were
+  undecided, nearly all with a skewed view. Those called apart weren't checked at that size.
+- Plans of up to 20,000 views and 70,000 jobs, at six batch sizes, against a separate model. The
+  batches, the order within them and the kind of each reason agreed, also with names of 200 KB.
+- The speed of stencils, ring buffers, long chains of jobs, a job with 200,000 views, 400,000 arrays
+  and 2 million jobs. None took over 3 s. `compare` took 27 s to skip every pair of a chain of
+  slices 100,000 deep, which no real user is likely to have.
+- Input of over 4 GB, a terminal that hangs up, sockets, slow and non-blocking pipes, signals during
+  a read or a write, a limit on the output's size, and 1,500 dimensions on a 256 KB stack.
+- Files and views named like commands or options, a file name that isn't UTF-8, a view named twice,
+  malformed picks and numbers, NUL bytes, and a byte order mark in the middle of a file.

@@ -1,10 +1,7 @@
 # Notes
 
 ## Open questions
-- With `--batch-size`, is "the batch that it gets today" counted from where the earlier jobs really
-  went? It's taken to be. If it meant the job's batch in the plan without the option, a job could
-  run beside or ahead of a moved job that it clashes with, against rule 4. So a job that only
-  follows a moved job gives that clash as its reason, even if the batch before its own is also full.
+None.
 
 ## Rules that must always hold
 1. Two views are never called apart if they share a byte.
@@ -40,6 +37,11 @@
   printed once for a pair of views, however many jobs use them, in the order in which the views
   were declared.
 - A batch lists its jobs in their original order. With no jobs, `plan` prints nothing.
+- Of a job's possible reasons, it gives the one for the view that comes first on its own line, then
+  for the other view that was declared first, and then for the job that was listed first. If that
+  job names the other view twice, the first use that clashes is given.
+- A job that only follows a moved job gives that clash as its reason, even if the batch before its
+  own is also full.
 - `--batch-size` belongs to `plan`, so it comes after that word. Like every other number, N is at
   most 2^63 - 1.
 - Views that are empty, that start at the same byte or whose ranges don't meet take no steps, so

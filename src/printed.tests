@@ -138,14 +138,29 @@ fn checked_clashes(lines: [Str], views: [View], jobs: [Job]) -> Set<(Int, Int)> 
   listed
 }
 
-// Returns each way to say why `later` has to wait for `earlier`.
-fn reasons(views: [View], listed: Set<(Int, Int)>, earlier: Job, later: Job) -> List<Text> {
-  var found = List<Text>()
-  for theirs in earlier.accesses {
-    for own in later.accesses {
-      if (theirs.writes or own.writes) and listed.has((theirs.view, own.view)) {
-        cause = "{earlier.name} {verb(theirs)} {views[theirs.view].name}"
-        found.push("{verb(own)} {views[own.view].name} after {cause}")
+// A way to say why a job has to wait. It gives the one whose `rank` is lowest.
+data Reason { batch: Int, rank: (Int, Int, Int), text: Text }
+
+// Returns a reason for each clash of `job` with the jobs before it, whose batches are known.
+fn reasons(
+  views: [View],
+  jobs: [Job],
+  listed: Set<(Int, Int)>,
+  before: [Expected],
+  job: Job,
+) -> List<Reason> {
+  var found = List<Reason>()
+  for id, earlier in jobs[..before.size] {
+    for theirs in earlier.accesses {
+      for position, own in job.accesses {
+        if (theirs.writes or own.writes) and listed.has((theirs.view, own.view)) {
+          cause = "{earlier.name} {verb(theirs)} {views[theirs.view].name}"
+          found.push(Reason {
+            batch: before[id].batch + 1,
+            rank: (position, theirs.view, id),
+            text: "{verb(own)} {views[own.view].name} after {cause}",
+          })
+        }
       }
     }
   }
@@ -153,8 +168,8 @@ fn reasons(views: [View], listed: Set<(Int, Int)>, earlier: Job, later: Job) -> 
   found
 }
 
-// A job's batch, and each true line that it could have there.
-data Expected { batch: Int, lines: List<Text> }
+// A job's batch, and its line there.
+data Expected { batch: Int, line: Text }
 
 fn expected_jobs(
   views: [View],
@@ -163,18 +178,15 @@ fn expected_jobs(
   batch_size: Int?,
 ) -> List<Expected> {
   var expected = List<Expected>()
-  for id, job in jobs {
-    var own = Expected { batch: 1, lines: ["  {job.name}"] }
-    for earlier in 0..id {
-      batch = expected[earlier].batch + 1
-      for reason in reasons(views, listed, jobs[earlier], job) {
-        if batch > own.batch { own = Expected { batch, lines: [] } }
-        if batch == own.batch { own.lines.push("  {job.name} ({reason})") }
-      }
+  for job in jobs {
+    var own = Expected { batch: 1, line: "  {job.name}" }
+    found = reasons(views, jobs, listed, expected, job)
+    if found.min_by(reason => (-reason.batch, reason.rank)) is some(reason) {
+      own = Expected { batch: reason.batch, line: "  {job.name} ({reason.text})" }
     }
 
     while batch_size == expected.count(other => other.batch == own.batch) {
-      own = Expected { batch: own.batch + 1, lines: ["  {job.name} (batch {own.batch} is full)"] }
+      own = Expected { batch: own.batch + 1, line: "  {job.name} (batch {own.batch} is full)" }
     }
 
     expected.push(own)
@@ -198,7 +210,7 @@ pub fn expect_true_plan(stdout: Str, views: [View], jobs: [Job], batch_size: Int
     expect lines[at] == "batch {batch}"
     at += 1
     for job in expected.filter(job => job.batch == batch) {
-      expect job.lines.has(lines[at])
+      expect lines[at] == job.line
       at += 1
     }
   }

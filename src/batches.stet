@@ -1,8 +1,7 @@
 // Arranges jobs into batches. A batch's jobs may run at once, after the batch before has ended.
 import ./jobs { Access, Clash, Job, have_known_views, is_listed }
 import ./room { Batch, BatchSize, Room }
-
-part proofs/batches
+import ./visits { Visit, Visits }
 
 // Why a job isn't in an earlier batch: its access `own` clashes with `theirs`, an access of `job`.
 pub data Wait { job: Size, theirs: Access, own: Access }
@@ -74,68 +73,49 @@ pub spec fn only_passes_full(placements: [Placement], batch_size: BatchSize?, id
     }
 }
 
-// Lists the views that each view clashes with.
-fn neighbors_of(view_count: Size, clashes: [Clash]) -> List<List<Size>> {
-  proved require every clash in clashes { max(clash.first, clash.second) < view_count }
-  claim result.size == view_count and are_neighbors(result, clashes)
-
-  var neighbors = List.filled(view_count, List<Size>())
-  for clash in clashes {
-    neighbors[clash.first].push(clash.second)
-    if clash.second != clash.first { neighbors[clash.second].push(clash.first) }
-  }
-
-  neighbors
-}
-
-// An access of a job that has been placed.
-data Visit { job: Size, batch: Batch, access: Access }
-
-// The visit to a view that's in the latest batch so far, and the same among those that write.
-data Latest { use: Visit? = none, write: Visit? = none }
-
-// A write has to wait for every earlier access, and a read only for the writes.
-fn Latest.blocker_of(self, access: Access) -> Visit? {
-  if access.writes { @use } else { @write }
-}
-
-fn later_of(known: Visit?, visit: Visit) -> Visit {
-  if known is some(earlier) and earlier.batch >= visit.batch { earlier } else { visit }
+// A job that has been placed did make this visit.
+spec fn is_real(visit: Visit, jobs: [Job], placements: [Placement]) -> Bool {
+  visit.job < min(jobs.size, placements.size)
+    and visit.batch == placements[visit.job].batch
+    and jobs[visit.job].accesses.has(visit.access)
 }
 
 // Returns the earliest batch that's after every visit that the job clashes with.
-fn earliest_for(job: Job, neighbors: [List<Size>], latest: [Latest]) -> Earliest {
-  proved require job.has_known_views(neighbors.size) and can_follow(neighbors, latest)
-  claim is_explained(result, job, neighbors, latest)
-  claim every own in job.accesses {
-    own.view < neighbors.size
-      and every view in neighbors[own.view] { is_after(result.batch, own, view, latest) }
+fn earliest_for(job: Job, visits: Visits) -> Earliest {
+  proved require job.has_known_views(visits.view_count())
+  proved require every visit in visits.all { visit.batch < Int.max_value() }
+  claim every own in job.accesses, visit in visits.all {
+    if visits.conflict(visit.access, own) { visit.batch < result.batch }
+  }
+
+  claim if result.wait is some(wait) {
+    job.accesses.has(wait.own)
+      and visits.conflict(wait.theirs, wait.own)
+      and any visit in visits.all {
+        visit.job == wait.job and visit.access == wait.theirs and visit.batch + 1 == result.batch
+      }
+  } else {
+    result.batch == 1
   }
 
   var earliest = Earliest { batch: 1, wait: none }
   for own in job.accesses {
-    for view in neighbors[own.view] {
-      if latest[view].blocker_of(own) is some(visit) and visit.batch >= earliest.batch {
-        wait = Wait { job: visit.job, theirs: visit.access, own }
-        earliest = Earliest { batch: visit.batch + 1, wait }
-      }
+    if visits.blocker_of(own) is some(visit) and visit.batch >= earliest.batch {
+      wait = Wait { job: visit.job, theirs: visit.access, own }
+      earliest = Earliest { batch: visit.batch + 1, wait }
     }
   }
 
   earliest
 }
 
-fn record(edit latest: [Latest], id: Size, job: Job, batch: Batch) {
-  proved require job.has_known_views(latest.size)
-  claim only_adds(old latest, latest, id, job, batch)
-  claim every access in job.accesses { is_recorded(latest, access, batch) }
+fn record(edit visits: Visits, id: Size, job: Job, batch: Batch) {
+  proved require job.has_known_views(visits.view_count())
+  claim visits.all == old visits.all + job.accesses.map(access => Visit { job: id, batch, access })
+  claim visits.view_count() == (old visits).view_count()
+  claim every one: Size, other: Size { visits.links(one, other) == (old visits).links(one, other) }
 
-  for access in job.accesses {
-    visit = Visit { job: id, batch, access }
-    edit known = latest[access.view]
-    known.use = later_of(known.use, visit)
-    if access.writes { known.write = later_of(known.write, visit) }
-  }
+  for access in job.accesses { visits.add(Visit { job: id, batch, access }) }
 }
 
 // Returns a placement for each job. Every clash counts, whether it was found or left undecided.
@@ -153,11 +133,13 @@ pub fn arrange(
   claim every id in 0..jobs.size { only_passes_full(result, batch_size, id) }
   claim have_allowed_sizes(result, batch_size)
 
-  neighbors = neighbors_of(view_count, clashes)
-  var latest = List.filled(view_count, Latest {}), placements = List<Placement>()
+  var visits = Visits(view_count, jobs, clashes), placements = List<Placement>()
   var room = Room(batch_size)
   for id, job in jobs {
-    invariant placements.size == id and latest.size == view_count
+    invariant placements.size == id and visits.view_count() == view_count
+    invariant every one: Size, other: Size {
+      visits.links(one, other) == is_listed(clashes, one, other)
+    }
 
     // Each job opens at most one batch, so a batch's number can't overflow.
     invariant room.limit == batch_size and room.batch_count() <= id
@@ -171,16 +153,18 @@ pub fn arrange(
     // Nor can it make an earlier batch possible for one of them.
     invariant every done in 0..id { is_earliest(jobs, clashes, placements, done) }
     invariant every done in 0..id {
-      every access in jobs[done].accesses { is_recorded(latest, access, placements[done].batch) }
+      every access in jobs[done].accesses {
+        visits.all.has(Visit { job: done, batch: placements[done].batch, access })
+      }
     }
 
-    invariant every view in 0..view_count { are_real(latest[view], view, jobs, placements) }
+    invariant every visit in visits.all { is_real(visit, jobs, placements) }
 
-    earliest = earliest_for(job, neighbors, latest)
+    earliest = earliest_for(job, visits)
     placement = Placement { batch: room.add_job(earliest.batch), earliest }
 
     // Later jobs have to follow the batch that this one really got.
-    record(edit latest, id, job, placement.batch)
+    record(edit visits, id, job, placement.batch)
     placements.push(placement)
   }
 

@@ -1,0 +1,129 @@
+// Remembers which views the jobs so far have used, to find the visit that a new one has to follow.
+import ./jobs { Access, Clash, Job, have_known_views, is_listed }
+import ./room { Batch }
+
+part proofs/visits
+
+// An access of a job that has been placed.
+pub data Visit { job: Size, batch: Batch, access: Access }
+
+// Between visits in one batch, it's the one to the view that was declared first, or else `known`.
+// That settles which reason a job gives.
+fn later_of(known: Visit?, visit: Visit) -> Visit {
+  other = known else return visit
+  is_later = visit.batch > other.batch
+    or (visit.batch == other.batch and visit.access.view < other.access.view)
+  if is_later { visit } else { other }
+}
+
+// Of some visits, the one that's in the latest batch, and the same among those that write.
+data Latest { use: Visit? = none, write: Visit? = none }
+
+fn Latest.add(edit self, visit: Visit) {
+  @use = later_of(@use, visit)
+  if visit.access.writes { @write = later_of(@write, visit) }
+}
+
+fn add_to_each(edit latest: [Latest], views: [Size], visit: Visit) {
+  proved require every view in views { view < latest.size }
+  claim every view in views { latest[view].covers(visit) }
+  claim every view, now in latest {
+    if views.has(view) {
+      only_adds((old latest)[view], now, visit)
+    } else {
+      now == (old latest)[view]
+    }
+  }
+
+  for at, view in views {
+    invariant every done in views[..at] { latest[done].covers(visit) }
+    invariant every id, now in latest {
+      if views.has(id) { only_adds((old latest)[id], now, visit) } else { now == (old latest)[id] }
+    }
+
+    latest[view].add(visit)
+  }
+}
+
+// A write has to wait for every earlier access, and a read only for the writes.
+fn Latest.blocker_of(self, access: Access) -> Visit? {
+  if access.writes { @use } else { @write }
+}
+
+// Of two views that clash, only the one that's used less often lists the other. Its visits both
+// look at the busier view and leave word there, so the busier view's own visits needn't look back.
+pub type Visits {
+  busier: List<List<Size>>,
+  to_view: List<Latest>,     // For each view, the visits to it.
+  to_quieter: List<Latest>,  // For each view, the visits to those that list it as busier.
+  pub readonly all: ProofOnly<List<Visit>>,
+}
+  claim @to_view.size == @busier.size and @to_quieter.size == @busier.size
+  claim every views in @busier {
+    every view in views { view < @busier.size }
+  }
+
+  claim every visit in @all { is_recorded(visit, @busier, @to_view, @to_quieter) }
+  claim are_real(@all, @busier, @to_view, @to_quieter)
+
+pub fn Visits.view_count(self) -> Size { @busier.size }
+
+pub spec fn Visits.links(self, one: Size, other: Size) -> Bool {
+  lists(@busier, one, other) or lists(@busier, other, one)
+}
+
+pub fn Visits.new(view_count: Size, jobs: [Job], clashes: [Clash]) -> Visits {
+  proved require have_known_views(jobs, view_count)
+  proved require every clash in clashes { max(clash.first, clash.second) < view_count }
+  claim result.view_count() == view_count and result.all.size == 0
+  claim every one: Size, other: Size { result.links(one, other) == is_listed(clashes, one, other) }
+
+  var uses = List.filled(view_count, 0)
+  for view in jobs.flat_map(job => job.accesses.map(access => access.view)) { uses[view] += 1 }
+
+  var busier = List.filled(view_count, List<Size>())
+  for clash in clashes {
+    if uses[clash.first] <= uses[clash.second] {
+      busier[clash.first].push(clash.second)
+    } else {
+      busier[clash.second].push(clash.first)
+    }
+  }
+
+  Visits {
+    busier,
+    to_view: List.filled(view_count, Latest {}),
+    to_quieter: List.filled(view_count, Latest {}),
+    all: proof_only([]),
+  }
+}
+
+pub spec fn Visits.conflict(self, a: Access, b: Access) -> Bool {
+  (a.writes or b.writes) and @links(a.view, b.view)
+}
+
+// Returns the visit in the latest batch, of those that the access conflicts with.
+pub fn Visits.blocker_of(self, access: Access) -> Visit? {
+  proved require access.view < @view_count()
+  claim if result is some(visit) { @all.has(visit) and @conflict(visit.access, access) }
+  claim every visit in @all {
+    if @conflict(visit.access, access) { result is some(latest) and latest.batch >= visit.batch }
+  }
+
+  var blocker = @to_quieter[access.view].blocker_of(access)
+  for view in @busier[access.view] {
+    if @to_view[view].blocker_of(access) is some(visit) { blocker = later_of(blocker, visit) }
+  }
+
+  blocker
+}
+
+pub fn Visits.add(edit self, visit: Visit) {
+  proved require visit.access.view < @view_count()
+  claim @all == old @all + [visit] and @view_count() == (old self).view_count()
+  claim every one: Size, other: Size { @links(one, other) == (old self).links(one, other) }
+
+  @to_view[visit.access.view].add(visit)
+  add_to_each(edit @to_quieter, @busier[visit.access.view], visit)
+  @all = proof_only(@all + [visit])
+}

@@ -101,6 +101,15 @@ pub spec fn are_of_one_array(first: View, second: View) -> Bool {
   first.selection is some(one) and second.selection is some(other) and one.array == other.array
 }
 
+// It takes no search to tell that the views are apart, so no work limit leaves them undecided.
+pub spec fn are_plainly_apart(first: View, second: View) -> Bool {
+  one = first.extent else return true
+  other = second.extent else return true
+  one.high < other.low
+    or other.high < one.low
+    or (are_of_one_array(first, second) and are_apart(first, second))
+}
+
 // The views share no byte below this one.
 pub spec fn meet_no_lower(first: View, second: View, lowest: Int) -> Bool {
   every in_first: List<Int>, in_second: List<Int>, byte: Int {
@@ -272,6 +281,7 @@ fn compare_selections(one: Selection, other: Selection) -> Verdict {
 // none.
 pub fn compare(first: View, second: View, work_limit: Int) -> Verdict {
   claim result.is_true_of(first, second)
+  claim if are_plainly_apart(first, second) { result is :apart }
 
   // Views of one array are always decided. Their clash is at the lowest byte that they share, and
   // they clash just when there are shared elements to name.

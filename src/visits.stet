@@ -7,21 +7,19 @@ part proofs/visits
 // An access of a job that has been placed.
 pub data Visit { job: Size, batch: Batch, access: Access }
 
-// Between visits in one batch, it's the one to the view that was declared first, or else `known`.
-// That settles which reason a job gives.
-fn later_of(known: Visit?, visit: Visit) -> Visit {
-  other = known else return visit
-  is_later = visit.batch > other.batch
-    or (visit.batch == other.batch and visit.access.view < other.access.view)
-  if is_later { visit } else { other }
+// Within one batch, the visit to the view that was declared first wins, and then the one that's
+// known already. That settles which reason a job gives.
+fn Visit.outranks(self, known: Visit?) -> Bool {
+  other = known else return true
+  @batch > other.batch or (@batch == other.batch and @access.view < other.access.view)
 }
 
 // Of some visits, the one that's in the latest batch, and the same among those that write.
 data Latest { use: Visit? = none, write: Visit? = none }
 
 fn Latest.add(edit self, visit: Visit) {
-  @use = later_of(@use, visit)
-  if visit.access.writes { @write = later_of(@write, visit) }
+  if visit.outranks(@use) { @use = visit }
+  if visit.access.writes and visit.outranks(@write) { @write = visit }
 }
 
 fn add_to_each(edit latest: [Latest], views: [Size], visit: Visit) {
@@ -72,15 +70,29 @@ pub spec fn Visits.links(self, one: Size, other: Size) -> Bool {
   lists(@busier, one, other) or lists(@busier, other, one)
 }
 
+fn count_uses(view_count: Size, jobs: [Job]) -> List<i128> {
+  proved require have_known_views(jobs, view_count)
+  claim result.size == view_count
+
+  var uses = List.filled(view_count, i128(0))
+  for id, job in jobs {
+    for at, access in job.accesses {
+      invariant every count in uses { count <= id * (1 << 56) + at }
+
+      uses[access.view] += 1
+    }
+  }
+
+  uses
+}
+
 pub fn Visits.new(view_count: Size, jobs: [Job], clashes: [Clash]) -> Visits {
   proved require have_known_views(jobs, view_count)
   proved require every clash in clashes { max(clash.first, clash.second) < view_count }
   claim result.view_count() == view_count and result.all.size == 0
   claim every one: Size, other: Size { result.links(one, other) == is_listed(clashes, one, other) }
 
-  var uses = List.filled(view_count, 0)
-  for view in jobs.flat_map(job => job.accesses.map(access => access.view)) { uses[view] += 1 }
-
+  uses = count_uses(view_count, jobs)
   var busier = List.filled(view_count, List<Size>())
   for clash in clashes {
     if uses[clash.first] <= uses[clash.second] {
@@ -112,7 +124,9 @@ pub fn Visits.blocker_of(self, access: Access) -> Visit? {
 
   var blocker = @to_quieter[access.view].blocker_of(access)
   for view in @busier[access.view] {
-    if @to_view[view].blocker_of(access) is some(visit) { blocker = later_of(blocker, visit) }
+    if @to_view[view].blocker_of(access) is some(visit) and visit.outranks(blocker) {
+      blocker = visit
+    }
   }
 
   blocker

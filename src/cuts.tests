@@ -2,7 +2,13 @@ import random
 import ./input
 import ./listed { any_listed_views }
 import ./model { SmallView, share_a_byte }
+import ./ranges { sorted_ranges }
 import ./views { compare }
+
+// Returns the ranges in the order in which the views were declared.
+fn ranges_of(views: [View]) -> List<Range> {
+  sorted_ranges(views, views.map(_ => true)).sorted_by(range => range.view)
+}
 
 test "a cut parts the two views that it's for, and only parts views that are apart" (
   seed: u32,
@@ -11,15 +17,17 @@ test "a cut parts the two views that it's for, and only parts views that are apa
   var rng = random.new(seed)
   text = any_listed_views(edit rng).map(view => view.line).join("")
   all_views = input.parse(text).views + [plain.view()]
-  for first in all_views {
-    for second in all_views {
-      cut = cut_between(first, second) else continue
-      expect are_opposite(cut.side_of(first), cut.side_of(second))
+  all_ranges = ranges_of(all_views)
+  for one in all_ranges {
+    for other in all_ranges {
+      cut = cut_between(all_views, one, other) else continue
+      expect cut.divide(all_views, [one, other]) is Sides { below: [_], across: [], above: [_] }
 
-      for below in all_views.filter(view => cut.side_of(view) is :below) {
-        for above in all_views.filter(view => cut.side_of(view) is :above) {
-          expect not share_a_byte(below, above)
-          expect compare(below, above, 0) == :apart
+      sides = cut.divide(all_views, all_ranges)
+      for below in sides.below {
+        for above in sides.above {
+          expect not share_a_byte(all_views[below.view], all_views[above.view])
+          expect compare(all_views[below.view], all_views[above.view], 0) == :apart
         }
       }
     }
@@ -36,9 +44,10 @@ test "slices whose ranges meet are parted along an axis, unless they're interlea
     slice early of=vis time=0
     slice late of=vis time=1:
     """
-  [vis, low, high, even, odd, early, late] = input.parse(text).views else panic("there are seven")
-  expect cut_between(high, low) is some(:after_index(_, 1, 2))
-  expect cut_between(early, late) == :after_byte(47)
-  expect cut_between(even, odd) is none
-  expect cut_between(vis, low) is none
+  all_views = input.parse(text).views
+  [vis, low, high, even, odd, early, late] = ranges_of(all_views) else panic("there are seven")
+  expect cut_between(all_views, high, low) is some(:after_index(_, 1, 2))
+  expect cut_between(all_views, early, late) == :after_byte(47)
+  expect cut_between(all_views, even, odd) is none
+  expect cut_between(all_views, vis, low) is none
 }

@@ -1,8 +1,9 @@
 // Jobs, and the clashes between the views that they use.
-import ./ranges { Range, sorted_ranges }
-import ./views { Verdict, View, are_apart, compare }
+import ./cuts { best_cut }
+import ./ranges { Range, are_ranges_of, sorted_ranges }
+import ./views { Verdict, View, are_apart, are_plainly_apart, compare }
 
-part proofs/jobs
+part pairing, proofs/jobs
 
 // A job's use of a view, which is given by its position in the list of views.
 pub data Access { view: Size, writes: Bool }
@@ -96,6 +97,7 @@ spec fn is_counted(usages: [Usage], job: Int, access: Access) -> Bool {
 fn usage_of(view_count: Size, jobs: [Job]) -> List<Usage> {
   proved require have_known_views(jobs, view_count)
   claim result.size == view_count and are_real(result, jobs)
+  claim every usage in result { usage.writers is :nobody or usage.users is not :nobody }
   claim every id, job in jobs {
     every access in job.accesses { is_counted(result, id, access) }
   }
@@ -112,37 +114,7 @@ fn usage_of(view_count: Size, jobs: [Job]) -> List<Usage> {
   usages
 }
 
-// Returns whether it would matter to the order of the jobs if these two views touched.
-fn is_contested(first: Usage, second: Usage) -> Bool {
-  has_two_jobs(first.writers, second.users) or has_two_jobs(first.users, second.writers)
-}
-
-// The two views don't matter to the order of the jobs, or are apart, or are among the clashes.
-spec fn is_settled(
-  views: [View],
-  usages: [Usage],
-  clashes: [Clash],
-  one: Size,
-  other: Size,
-) -> Bool {
-  max(one, other) < views.size
-    and usages.size == views.size
-    and (not is_contested(usages[one], usages[other])
-      or are_apart(views[one], views[other])
-      or is_listed(clashes, one, other))
-}
-
-// The clash is between two of the ranges, and their pair comes before that of `at` and `next`.
-spec fn is_passed(clash: Clash, ranges: [Range], at: Int, next: Int) -> Bool {
-  any i in 0..ranges.size, j in i..ranges.size {
-    (i < at or (i == at and j < next))
-      and clash.first == min(ranges[i].view, ranges[j].view)
-      and clash.second == max(ranges[i].view, ranges[j].view)
-  }
-}
-
-// Compares each pair of views at most once, however many jobs use them. It never comes to a pair
-// whose ranges don't meet.
+// Compares each pair of views at most once, however many jobs use them.
 pub fn find_clashes(views: [View], jobs: [Job], work_limit: Int) -> List<Clash> {
   proved require have_known_views(jobs, views.size)
   claim every clash in result { clash.is_true_of(views) }
@@ -164,36 +136,61 @@ pub fn find_clashes(views: [View], jobs: [Job], work_limit: Int) -> List<Clash> 
     }
   }
 
-  usages = usage_of(views.size, jobs)
-  ranges = sorted_ranges(views, usages.map(usage => usage.users is not :nobody))
-  var clashes = List<Clash>()
-  for at, lower in ranges {
-    for next in at..ranges.size {
-      invariant every i in 0..at, j in i..ranges.size {
-        is_settled(views, usages, clashes, ranges[i].view, ranges[j].view)
-      }
-
-      invariant every j in at..next {
-        is_settled(views, usages, clashes, lower.view, ranges[j].view)
-      }
-
-      invariant every clash in clashes { is_passed(clash, ranges, at, next) }
-      invariant clashes.all_distinct(clash => (clash.first, clash.second))
-
-      higher = ranges[next]
-      if higher.low > lower.high { break }  // The rest start higher still.
-
-      (first, second) = (min(lower.view, higher.view), max(lower.view, higher.view))
-      if not is_contested(usages[first], usages[second]) { continue }
-
-      // Either view may be the one that's written.
-      proof two_jobs_are_real(jobs, usages[first].writers, first, usages[second].users, second)
-      proof two_jobs_are_real(jobs, usages[second].writers, second, usages[first].users, first)
-      verdict = compare(views[first], views[second], work_limit)
-      if verdict is not :apart { clashes.push(Clash { first, second, verdict }) }
+  // Nor is a pair that comparing leaves undecided, even if it's really apart.
+  claim every second in 0..views.size, first in 0..=second {
+    if (writes_against(jobs, first, second) or writes_against(jobs, second, first))
+        and compare(views[first], views[second], work_limit) is not :apart {
+      is_listed(result, first, second)
     }
   }
 
+  usages = usage_of(views.size, jobs)
+  used = sorted_ranges(views, usages.map(usage => usage.users is not :nobody))
+  prove every range in used { range.view < usages.size }
+  written = used.filter(range => usages[range.view].writers is not :nobody)
+  var pairing = Pairing { views, usages, work_limit }
+  pairing.add_clashes(written, used, max_levels)
+  prove every clash in pairing.clashes { clash.matters_to(jobs) } by {
+    (first, second) = (clash.first, clash.second)
+    two_jobs_are_real(jobs, usages[first].writers, first, usages[second].users, second)
+    two_jobs_are_real(jobs, usages[second].writers, second, usages[first].users, first)
+  }
+
+  prove every one in 0..views.size, other in 0..views.size { pairing.has_settled(one, other) } by {
+    if leads(usages, one, other)
+        and views[one].extent is not none
+        and views[other].extent is not none {
+      prove usages[one].users is not :nobody
+      prove any range in written { range.view == one }
+      prove any range in used { range.view == other }
+    }
+  }
+
+  prove every one in 0..views.size, other in 0..views.size {
+    if writes_against(jobs, one, other) { leads(usages, one, other) or leads(usages, other, one) }
+  }
+
+  spec found = pairing
+  var clashes = take pairing.clashes
   clashes.sort_by(clash => (clash.first, clash.second))
+  prove every one in 0..views.size, other in 0..views.size {
+    if is_listed(found.clashes, one, other) { is_listed(clashes, one, other) }
+  }
+
+  prove every one in 0..views.size, other in 0..views.size {
+    if writes_against(jobs, one, other) and not is_listed(clashes, one, other) {
+      are_apart(views[one], views[other]) and are_apart(views[other], views[one])
+    }
+  } by {
+    prove found.has_settled(one, other) and found.has_settled(other, one)
+  }
+
+  prove every later in 0..jobs.size, earlier in 0..later {
+    every a in jobs[earlier].accesses, b in jobs[later].accesses {
+      (if a.writes { writes_against(jobs, a.view, b.view) })
+        and (if b.writes { writes_against(jobs, b.view, a.view) })
+    }
+  }
+
   clashes
 }

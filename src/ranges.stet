@@ -11,11 +11,15 @@ pub spec fn Range.is_true_of(self, views: [View]) -> Bool {
     and extent.high == @high
 }
 
+// Each is the range of a different view.
+pub spec fn are_ranges_of(views: [View], ranges: [Range]) -> Bool {
+  (every range in ranges { range.is_true_of(views) }) and ranges.all_distinct(range => range.view)
+}
+
 // Returns the range of each wanted view that isn't empty, in the order of their lowest bytes.
 pub fn sorted_ranges(views: [View], is_wanted: [Bool]) -> List<Range> {
   proved require is_wanted.size == views.size
-  claim every range in result { range.is_true_of(views) }
-  claim result.all_distinct(range => range.view)
+  claim are_ranges_of(views, result)
   claim every later in 0..result.size, earlier in 0..later {
     result[earlier].low <= result[later].low
   }

@@ -146,10 +146,8 @@ pub fn find_clashes(views: [View], jobs: [Job], work_limit: Int) -> List<Clash> 
 
   usages = usage_of(views.size, jobs)
   used = sorted_ranges(views, usages.map(usage => usage.users is not :nobody))
-  prove every range in used { range.view < usages.size }
-  written = used.filter(range => usages[range.view].writers is not :nobody)
   var pairing = Pairing { views, usages, work_limit }
-  pairing.add_clashes(written, used, max_levels)
+  pairing.add_clashes_among(used)
   prove every clash in pairing.clashes { clash.matters_to(jobs) } by {
     (first, second) = (clash.first, clash.second)
     two_jobs_are_real(jobs, usages[first].writers, first, usages[second].users, second)
@@ -161,7 +159,7 @@ pub fn find_clashes(views: [View], jobs: [Job], work_limit: Int) -> List<Clash> 
         and views[one].extent is not none
         and views[other].extent is not none {
       prove usages[one].users is not :nobody
-      prove any range in written { range.view == one }
+      prove any range in used { range.view == one }
       prove any range in used { range.view == other }
     }
   }

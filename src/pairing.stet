@@ -98,3 +98,38 @@ fn Pairing.add_clashes(edit self, written: [Range], used: [Range], levels_left: 
     }
   }
 }
+
+fn written_among(usages: [Usage], ranges: [Range]) -> List<Range> {
+  proved require every range in ranges { range.view < usages.size }
+
+  ranges.filter(range => usages[range.view].writers is not :nobody)
+}
+
+// Goes through the ranges a run at a time, where no range reaches from one run into the next. Most
+// plans fall into small runs, which need no cuts.
+fn Pairing.add_clashes_among(edit self, ranges: [Range]) {
+  proved require are_ranges_of(@views, ranges) and @clashes.is_empty()
+  proved require every later in 0..ranges.size, earlier in 0..later {
+    ranges[earlier].low <= ranges[later].low
+  }
+
+  claim every one in ranges, other in ranges { @has_settled(one.view, other.view) }
+
+  var start = 0, reach = 0
+  for at, range in ranges {
+    invariant start <= at and (at < ranges.size or start == at)
+    invariant every i in 0..at { ranges[i].high <= reach }
+    invariant every i in 0..start, j in start..ranges.size { ranges[i].high < ranges[j].low }
+    invariant every clash in @clashes { is_led_from(@usages, ranges[..start], clash) }
+    invariant every i in 0..start, j in 0..ranges.size {
+      @has_settled(ranges[i].view, ranges[j].view) and @has_settled(ranges[j].view, ranges[i].view)
+    }
+
+    reach = max(reach, range.high)
+    if ranges.get(at + 1) is some(next) and next.low <= reach { continue }
+
+    run = ranges[start..at + 1]
+    @add_clashes(written_among(@usages, run), run, max_levels)
+    start = at + 1
+  }
+}

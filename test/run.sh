@@ -39,6 +39,12 @@ if [ -w /dev/full ]; then
     expect_exit 3 sh -c '"$PROGRAM" "$1" in > /dev/full' sh "$command"
     expect_text err 'the output is incomplete'
   done
+
+  # The same goes for the help, however it's asked for.
+  for words in --help -h help 'plan --help' 'compare --help' 'help plan' 'compare in -h'; do
+    expect_exit 3 sh -c '"$PROGRAM" $1 > /dev/full' sh "$words"
+    expect_text err 'overlap: the output is incomplete'
+  done
 fi
 
 expect_exit 0 "$PROGRAM" --help

@@ -95,13 +95,24 @@ fn run(options: Options) -> u8 {
   }
 }
 
+// The help is printed here, and not by the library, so that losing it fails like any other output.
+fn run_command_line() -> u8 {
+  options = cli.read<Options>("overlap", prints_help: false) catch e {
+    if e.reason is not :help { fail e }
+    io.with_stdout(print => for line in e.help { print("{line.unquoted()}\n") })
+    return 0
+  }
+
+  run(options)
+}
+
 fn main() -> u8 {
   // Once views are being compared, nothing but that comparison's success makes the command succeed.
   claim if result == 0 and run_compare called { run_compare returned 0 }
 
-  options = cli.read<Options>("overlap") catch e { return cli.report(e) }
-  run(options) catch e {
+  run_command_line() catch e {
     match e {
+      cli.Error(mistake) => cli.report(mistake)
       Refusal { message } => io.report(2, "overlap: {system.unquoted_line(message)}")
       io.Error(reason) => io.report(3, "overlap: the output is incomplete: {reason}")
     }

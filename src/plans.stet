@@ -2,7 +2,9 @@
 import ./batches {
   Placement, arrange, have_allowed_sizes, is_earliest, jobs_in, keeps_order, only_passes_full,
 }
-import ./jobs { Clash, Job, are_in_order, find_clashes, have_known_views }
+import ./jobs {
+  Clash, Job, are_in_order, find_clashes, have_known_views, is_listed, writes_against,
+}
 import ./room { BatchSize }
 import ./views { View, are_apart, compare }
 
@@ -25,6 +27,14 @@ pub fn make_plan(views: [View], jobs: [Job], work_limit: Int, batch_size: BatchS
   // other.
   claim are_in_order(result.clashes)
   claim every clash in result.clashes { clash.matters_to(jobs) }
+
+  // Every such pair is listed, unless comparing it finds it apart.
+  claim every second in 0..views.size, first in 0..=second {
+    if (writes_against(jobs, first, second) or writes_against(jobs, second, first))
+        and compare(views[first], views[second], work_limit) is not :apart {
+      is_listed(result.clashes, first, second)
+    }
+  }
 
   // Every job has one batch. Its earliest is the first that keeps the order across every clash,
   // whether that was found or left undecided.

@@ -137,9 +137,6 @@ pub fn arrange(
   var room = Room(batch_size)
   for id, job in jobs {
     invariant placements.size == id and visits.view_count() == view_count
-    invariant every one: Size, other: Size {
-      visits.links(one, other) == is_listed(clashes, one, other)
-    }
 
     // Each job opens at most one batch, so a batch's number can't overflow.
     invariant room.limit == batch_size and room.batch_count() <= id

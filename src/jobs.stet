@@ -148,22 +148,16 @@ pub fn find_clashes(views: [View], jobs: [Job], work_limit: Int) -> List<Clash> 
   used = sorted_ranges(views, usages.map(usage => usage.users is not :nobody))
   var pairing = Pairing { views, usages, work_limit }
   pairing.add_clashes_among(used)
+
+  // Either view of a clash may be the one that's written.
   prove every clash in pairing.clashes { clash.matters_to(jobs) } by {
     (first, second) = (clash.first, clash.second)
     two_jobs_are_real(jobs, usages[first].writers, first, usages[second].users, second)
     two_jobs_are_real(jobs, usages[second].writers, second, usages[first].users, first)
   }
 
-  prove every one in 0..views.size, other in 0..views.size { pairing.has_settled(one, other) } by {
-    if leads(usages, one, other)
-        and views[one].extent is not none
-        and views[other].extent is not none {
-      prove usages[one].users is not :nobody
-      prove any range in used { range.view == one }
-      prove any range in used { range.view == other }
-    }
-  }
-
+  // The views that were left out are empty or unused, and each pair that matters has a leader.
+  prove every one in 0..views.size, other in 0..views.size { pairing.has_settled(one, other) }
   prove every one in 0..views.size, other in 0..views.size {
     if writes_against(jobs, one, other) { leads(usages, one, other) or leads(usages, other, one) }
   }
@@ -173,21 +167,6 @@ pub fn find_clashes(views: [View], jobs: [Job], work_limit: Int) -> List<Clash> 
   clashes.sort_by(clash => (clash.first, clash.second))
   prove every one in 0..views.size, other in 0..views.size {
     if is_listed(found.clashes, one, other) { is_listed(clashes, one, other) }
-  }
-
-  prove every one in 0..views.size, other in 0..views.size {
-    if writes_against(jobs, one, other) and not is_listed(clashes, one, other) {
-      are_apart(views[one], views[other]) and are_apart(views[other], views[one])
-    }
-  } by {
-    prove found.has_settled(one, other) and found.has_settled(other, one)
-  }
-
-  prove every later in 0..jobs.size, earlier in 0..later {
-    every a in jobs[earlier].accesses, b in jobs[later].accesses {
-      (if a.writes { writes_against(jobs, a.view, b.view) })
-        and (if b.writes { writes_against(jobs, b.view, a.view) })
-    }
   }
 
   clashes

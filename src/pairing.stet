@@ -119,6 +119,8 @@ fn Pairing.add_clashes_among(edit self, ranges: [Range]) {
   for at, range in ranges {
     invariant start <= at and (at < ranges.size or start == at)
     invariant every i in 0..at { ranges[i].high <= reach }
+
+    // The runs so far end below all the rest, so they're apart from those.
     invariant every i in 0..start, j in start..ranges.size { ranges[i].high < ranges[j].low }
     invariant every clash in @clashes { is_led_from(@usages, ranges[..start], clash) }
     invariant every i in 0..start, j in 0..ranges.size {

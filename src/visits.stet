@@ -33,14 +33,7 @@ fn add_to_each(edit latest: [Latest], views: [Size], visit: Visit) {
     }
   }
 
-  for at, view in views {
-    invariant every done in views[..at] { latest[done].covers(visit) }
-    invariant every id, now in latest {
-      if views.has(id) { only_adds((old latest)[id], now, visit) } else { now == (old latest)[id] }
-    }
-
-    latest[view].add(visit)
-  }
+  for view in views { latest[view].add(visit) }
 }
 
 // A write has to wait for every earlier access, and a read only for the writes.

@@ -103,19 +103,46 @@ Named views are all compared, and `plan` makes no such exception.
 - `#` starts a comment, at the start of a line or after a space.
 - A FILE of `-` is standard input.
 
-## The work limit and exit codes
+## The work limit
 
 `--work-limit N` gives each pair of views N steps: 100,000 by default, or about 10 ms. Views of one
 array take none, and plain views with nested steps usually take a few dozen. A pair that needs more
 is printed as `undecided`, and is treated as clashing.
 
-`plan` only pairs views whose ranges meet, from their lowest byte to their highest. So 400,000 views
-of separate times take about a second. Interleaved views all meet, so their time grows with the
-square of their number: a second or two for 4,096, and about 20 seconds for 16,384.
+## Time and memory
 
-The exit code is 0 for success, 1 if `compare` finds a pair that clashes or is undecided, 2 for a
-mistake in the input or the command line, and 3 if the output couldn't be written. If a pipe's reader
-goes away, as with `| head`, the command ends quietly with 141.
+A plan of 400,000 jobs takes a second or two, if it has about that many clashes or fewer. That holds
+for views in separate ranges of the buffer, for views of any kind that are only read, however they
+overlap, and for an array that's cut into indexes or unbroken ranges, along any of its axes. Cutting
+it unevenly along three axes at once can take 5 to 10 seconds.
+
+`plan` still has to try a written view against each used view whose range meets its own, from lowest
+byte to highest, unless they're of one array and one ends before the other begins on some axis. So
+for these inputs, the time grows with the square of the number of views, even if nothing clashes:
+
+- **Interleaved plain views that are written,** such as one for each channel: a second or two for
+  4,096, and about 25 seconds for 16,384. Declare them as slices of one array instead.
+- **Many written slices that are interleaved with many plain views,** or with many slices of another
+  array over the same memory, even if those are only read.
+- **Written slices that only an EVERY keeps apart from the rest,** such as `i=0::16384`,
+  `i=1::16384` and so on: about 5 seconds for those 16,384.
+- **One job that writes many views that overlap its other views:** about 2 seconds for 30,000.
+
+Memory and output both grow in step with the number of clashes, by about 140 bytes for each, or more
+with more axes or longer names. Writing each of 4,096 channels and then reading each of 1,000 times
+makes 4,096,000 clashes, which take about 580 MB of memory and print 560 MB. With 100,000 times, it
+would be nearly 60 GB of each.
+
+## Exit codes
+
+| Code | Meaning |
+|-|-|
+| 0 | Success. |
+| 1 | `compare` found a pair that clashes or is undecided. |
+| 2 | There's a mistake in the input or the command line. |
+| 3 | The output couldn't be written. That includes the help. |
+| 102 | Memory ran out. A plan is made whole before it's printed, so there's usually no output. |
+| 141 | A pipe's reader went away, as with `\| head`. The command ends quietly. |
 
 ## What's proved, and what isn't
 
@@ -157,7 +184,8 @@ Proved of a plan, for views of any kind, and any jobs, work limit and batch size
   that each of the two uses. The plan lists those views as clashing or undecided, and at least one
   of the two jobs writes its view.
 - A plan only lists a pair of views if one job writes one and another job uses the other. It lists
-  the pair once, in the views' order, with the clash or the `undecided` that comparing them gives.
+  every such pair that comparing doesn't find apart, once, in the views' order, with the clash or
+  the `undecided` that comparing them gives.
 - Making a plan always ends. How long it takes isn't proved.
 
 Proved of the whole program: no input makes it panic, so no arithmetic overflows and no index is out
@@ -177,8 +205,10 @@ text. These are only tested:
 - **Printing, and the exit codes otherwise.** Generated text goes through the whole command. Every
   clash, `they share`, skipped pair, batch, reason and exit code is checked against a model that
   lists every byte.
+- **Which reason a job gives,** if it has several. The same model picks the one to expect.
 - **That a batch size changes nothing else.** At each size, a generated plan has to print the same
   clash and undecided lines, and at a size that no batch exceeds, the same output as without one.
 - **That large plain views of one nested layout get decided.** The proved bound is far too loose to
   show it. 20,000 generated pairs, with up to 6 axes, each get the right answer within 100 steps.
 - **The exact number of steps** that a search takes, the default limit of 100,000, and the speed.
+  Plans of 300,000 jobs or more, with drawn cuts and drawn uses, each have to end within 30 seconds.

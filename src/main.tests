@@ -1,22 +1,12 @@
-// These tests run the real main on a simulated machine.
-import random
+// Runs the real main on a simulated machine. This file tests the command line itself, and has what
+// the tests in src/end_to_end/ share.
 import server/scenarios { CommandResult, run_command, start_command }
-import ./jobs { Job }
-import ./listed { any_listed_views, without_checked_sharing }
-import ./model { SmallView, SmallWorld, any_jobs, busy_world }
-import ./printed { expect_true_comparison, expect_true_plan, input_text, jobs_text }
 
 pub const antennas = """
   view even  start=0  time=100*1024 antenna=64*16 byte=8*1
   view odd   start=8  time=100*1024 antenna=64*16 byte=8*1
   view third start=24 time=100*1024 byte=8*1
   """
-
-pub fn with_tool(scene: fn()) {
-  scenarios.run(main, autostart: false, files: [("antennas", antennas)], scene)
-}
-
-pub const vis = "array vis start=0 element=8 time=100000 channel=4096 antenna=64\n"
 
 pub const job_lines = """
 
@@ -27,131 +17,11 @@ pub const job_lines = """
   job idle
   """
 
-// Runs a command that has no mistake in it. The default limit has to decide any small views.
-fn run_on(input: Str, arguments: Str, work_limit: Int?) -> CommandResult {
-  option = if work_limit is some(limit) { "--work-limit {limit}" } else { "" }
-  result = run_command("{arguments} {option}", input)
-  expect result.stderr == ""
-  expect work_limit is not none or not result.stdout.contains("undecided")
-  result
-}
+pub const vis = "array vis start=0 element=8 time=100000 channel=4096 antenna=64\n"
 
-fn expect_true_output(views: [View], jobs: [Job], work_limit: Int?) {
-  input = input_text(views, jobs)
-  planned = run_on(input, "plan -", work_limit)
-  expect planned.exit_code == 0
-  expect_true_plan(planned.stdout, views, jobs)
-
-  of_all = run_on(input, "compare -", work_limit)
-  expect_true_comparison(of_all.stdout, of_all.exit_code, views)
-
-  // These aren't in their declared order, and may name a view twice.
-  chosen = [views[views.size - 1], views[0], views[views.size / 2]]
-  of_chosen = run_on(input, "compare - {chosen.map(view => view.name).join(" ")}", work_limit)
-  expect_true_comparison(of_chosen.stdout, of_chosen.exit_code, chosen)
-}
-
-type LowLimit = Int where 0 <= it <= 30
-
-test "all that's printed is true of the input" (world: SmallWorld, work_limit: LowLimit?)
-    with scenarios {
-  with_tool(() => expect_true_output(world.views(), world.jobs(), work_limit))
-}
-
-test "all that's printed is true of a busy input" with scenarios {
-  with_tool(() => {
-    var rng = random.new(5)
-    for round in 0..100 {
-      (views, jobs) = busy_world(edit rng)
-      expect_true_output(views, jobs, if round % 2 == 0 { none } else { rng.below(12) })
-    }
-  })
-}
-
-// Tries every batch size up to the least that no batch exceeds, which has to change nothing.
-fn expect_true_output_at_each_size(views: [View], jobs: [Job], work_limit: Int?) {
-  input = input_text(views, jobs)
-  unlimited = run_on(input, "plan -", work_limit)
-  batches = unlimited.stdout.split_text("batch ").list()
-  largest = batches.map(batch => batch.count("\n  ")).max() else 0
-  for size in 1..largest {
-    planned = run_on(input, "plan --batch-size {size} -", work_limit)
-    expect planned.exit_code == 0
-    expect planned.stdout.cut_text("batch 1\n").0 == unlimited.stdout.cut_text("batch 1\n").0
-    expect_true_plan(planned.stdout, views, jobs, size)
-  }
-
-  for size in [max(largest, 1), Int.max_value()] {
-    expect run_on(input, "plan --batch-size {size} -", work_limit) == unlimited
-  }
-}
-
-test "all that's printed is true at any batch size" (world: SmallWorld, work_limit: LowLimit?)
-    with scenarios {
-  with_tool(() => expect_true_output_at_each_size(world.views(), world.jobs(), work_limit))
-}
-
-test "all that's printed is true of a busy input at any batch size" with scenarios {
-  with_tool(() => {
-    var rng = random.new(11)
-    for round in 0..30 {
-      (views, jobs) = busy_world(edit rng)
-      expect_true_output_at_each_size(
-        views,
-        jobs,
-        if round % 2 == 0 { none } else { rng.below(12) },
-      )
-    }
-  })
-}
-
-// Runs each command on some arrays and slices, with a plain view after them.
-fn expect_true_output_for_slices(plain: View, work_limit: Int?, edit rng: random.Rng) {
-  listed = any_listed_views(edit rng)
-  views = listed.map(view => view.plain()) + [plain]
-  jobs = any_jobs(views.size, edit rng)
-  input = listed.map(view => view.line).join("") + input_text([plain], []) + jobs_text(views, jobs)
-
-  planned = run_on(input, "plan -", work_limit)
-  expect planned.exit_code == 0
-  expect_true_plan(without_checked_sharing(planned.stdout, listed), views, jobs)
-
-  of_all = run_on(input, "compare -", work_limit)
-  cuts = listed.flat_map(view => view.cut_from.map(outer => (outer, view.name)))
-  expect_true_comparison(
-    without_checked_sharing(of_all.stdout, listed),
-    of_all.exit_code,
-    views,
-    cuts,
-  )
-
-  // These are in the opposite order, and name one view twice.
-  chosen = views.reversed() + [views[1]]
-  of_chosen = run_on(input, "compare - {chosen.map(view => view.name).join(" ")}", work_limit)
-  expect_true_comparison(
-    without_checked_sharing(of_chosen.stdout, listed),
-    of_chosen.exit_code,
-    chosen,
-  )
-}
-
-test "all that's printed is true of arrays, slices and a plain view" (
-  seed: u32,
-  plain: SmallView,
-  work_limit: LowLimit?,
-) with scenarios {
-  var rng = random.new(seed)
-  with_tool(() => expect_true_output_for_slices(plain.view(), work_limit, edit rng))
-}
-
-test "all that's printed is true of many slices" with scenarios {
-  with_tool(() => {
-    var rng = random.new(7)
-    for round in 0..100 {
-      plain = SmallView { offset: rng.below(40), shape: [(5, 7)] }.view()
-      expect_true_output_for_slices(plain, if round % 2 == 0 { none } else { 0 }, edit rng)
-    }
-  })
+// The machine starts with `antennas` in a file of that name.
+pub fn with_tool(scene: fn()) {
+  scenarios.run(main, autostart: false, files: [("antennas", antennas)], scene)
 }
 
 // Two views that are apart, and whose search grows with `count`, since their steps are unrelated.
@@ -164,6 +34,12 @@ fn hard_pair(count: Int) -> Text {
     """
 }
 
+fn is_undecided(arguments: Str, input: Str) -> Bool {
+  stdout = run_command(arguments, input).stdout
+  expect not stdout.is_empty()
+  stdout.starts_with("undecided")
+}
+
 test "each pair gets 100,000 steps by default" with scenarios {
   command = each("compare", "plan")
   (just_under, just_over) = (hard_pair(76_795), hard_pair(76_796))
@@ -174,12 +50,6 @@ test "each pair gets 100,000 steps by default" with scenarios {
     expect not is_undecided("{command} - --work-limit 100001", just_over)
     expect run_command("--help").stdout.contains("(100000 by default)")
   })
-}
-
-fn is_undecided(arguments: Str, input: Str) -> Bool {
-  stdout = run_command(arguments, input).stdout
-  expect not stdout.is_empty()
-  stdout.starts_with("undecided")
 }
 
 test "the help shows each kind of line, and they make a valid input" with scenarios {

@@ -2,7 +2,7 @@
 import random
 import server/scenarios { CommandResult, run_command }
 import /src/jobs { Job }
-import /src/listed { any_listed_views, without_checked_sharing }
+import /src/listed { Listed, any_listed_views, without_checked_sharing }
 import /src/main { with_tool }
 import /src/model { SmallView, SmallWorld, any_jobs, busy_world }
 import /src/printed { expect_true_comparison, expect_true_plan, input_text, jobs_text }
@@ -19,49 +19,38 @@ fn run_on(input: Str, arguments: Str, work_limit: Int?) -> CommandResult {
   result
 }
 
-fn expect_true_output(views: [View], jobs: [Job], work_limit: Int?) {
-  input = input_text(views, jobs)
-  planned = run_on(input, "plan -", work_limit)
-  expect planned.exit_code == 0
-  expect_true_plan(planned.stdout, views, jobs)
+// An input, which declares its arrays and slices first, then its plain views, and then its jobs.
+data Sample { listed: List<Listed> = [], plain: List<View>, jobs: List<Job> }
 
-  of_all = run_on(input, "compare -", work_limit)
-  expect_true_comparison(of_all.stdout, of_all.exit_code, views)
-
-  // These aren't in their declared order, and may name a view twice.
-  chosen = [views[views.size - 1], views[0], views[views.size / 2]]
-  of_chosen = run_on(input, "compare - {chosen.map(view => view.name).join(" ")}", work_limit)
-  expect_true_comparison(of_chosen.stdout, of_chosen.exit_code, chosen)
+// Makes some arrays and slices with a plain view after them, and jobs that use any of those.
+fn any_sliced_sample(plain: View, edit rng: random.Rng) -> Sample {
+  listed = any_listed_views(edit rng)
+  jobs = any_jobs(listed.size + 1, edit rng)
+  Sample { listed, plain: [plain], jobs }
 }
 
-// Runs each command on some arrays and slices, with a plain view after them.
-fn expect_true_output_for_slices(plain: View, work_limit: Int?, edit rng: random.Rng) {
-  listed = any_listed_views(edit rng)
-  views = listed.map(view => view.plain()) + [plain]
-  jobs = any_jobs(views.size, edit rng)
-  input = listed.map(view => view.line).join("") + input_text([plain], []) + jobs_text(views, jobs)
+// Runs `plan`, `compare` of all the views, and `compare` of some that are named.
+fn expect_true_output(sample: Sample, work_limit: Int?) {
+  Sample { listed, plain, jobs } = sample
+  views = listed.map(view => view.plain()) + plain
+  input = listed.map(view => view.line).join("") + input_text(plain, []) + jobs_text(views, jobs)
 
   planned = run_on(input, "plan -", work_limit)
   expect planned.exit_code == 0
   expect_true_plan(without_checked_sharing(planned.stdout, listed), views, jobs)
 
   of_all = run_on(input, "compare -", work_limit)
-  cuts = listed.flat_map(view => view.cut_from.map(outer => (outer, view.name)))
-  expect_true_comparison(
-    without_checked_sharing(of_all.stdout, listed),
-    of_all.exit_code,
-    views,
-    cuts,
-  )
+  skipped = listed.flat_map(view => view.cut_from.map(outer => (outer, view.name)))
+  stdout = without_checked_sharing(of_all.stdout, listed)
+  expect_true_comparison(stdout, of_all.exit_code, views, skipped)
 
-  // These are in the opposite order, and name one view twice.
-  chosen = views.reversed() + [views[1]]
-  of_chosen = run_on(input, "compare - {chosen.map(view => view.name).join(" ")}", work_limit)
-  expect_true_comparison(
-    without_checked_sharing(of_chosen.stdout, listed),
-    of_chosen.exit_code,
-    chosen,
-  )
+  // Neither choice is in the declared order, and the second always names a view twice.
+  a_few: List<View> = [views[views.size - 1], views[0], views[views.size / 2]]
+  backward = views.reversed() + [views[min(1, views.size - 1)]]
+  for chosen in [a_few, backward] {
+    named = run_on(input, "compare - {chosen.map(view => view.name).join(" ")}", work_limit)
+    expect_true_comparison(without_checked_sharing(named.stdout, listed), named.exit_code, chosen)
+  }
 }
 
 // Tries every batch size up to the least that no batch exceeds, which has to change nothing.
@@ -84,7 +73,8 @@ fn expect_true_output_at_each_size(views: [View], jobs: [Job], work_limit: Int?)
 
 test "all that's printed is true of the input" (world: SmallWorld, work_limit: LowLimit?)
     with scenarios {
-  with_tool(() => expect_true_output(world.views(), world.jobs(), work_limit))
+  sample = Sample { plain: world.views(), jobs: world.jobs() }
+  with_tool(() => expect_true_output(sample, work_limit))
 }
 
 test "all that's printed is true of a busy input" with scenarios {
@@ -92,7 +82,8 @@ test "all that's printed is true of a busy input" with scenarios {
     var rng = random.new(5)
     for round in 0..100 {
       (views, jobs) = busy_world(edit rng)
-      expect_true_output(views, jobs, if round % 2 == 0 { none } else { rng.below(12) })
+      work_limit = if round % 2 == 0 { none } else { rng.below(12) }
+      expect_true_output(Sample { plain: views, jobs }, work_limit)
     }
   })
 }
@@ -103,7 +94,8 @@ test "all that's printed is true of arrays, slices and a plain view" (
   work_limit: LowLimit?,
 ) with scenarios {
   var rng = random.new(seed)
-  with_tool(() => expect_true_output_for_slices(plain.view(), work_limit, edit rng))
+  sample = any_sliced_sample(plain.view(), edit rng)
+  with_tool(() => expect_true_output(sample, work_limit))
 }
 
 test "all that's printed is true of many slices" with scenarios {
@@ -111,7 +103,7 @@ test "all that's printed is true of many slices" with scenarios {
     var rng = random.new(7)
     for round in 0..100 {
       plain = SmallView { offset: rng.below(40), shape: [(5, 7)] }.view()
-      expect_true_output_for_slices(plain, if round % 2 == 0 { none } else { 0 }, edit rng)
+      expect_true_output(any_sliced_sample(plain, edit rng), if round % 2 == 0 { none } else { 0 })
     }
   })
 }

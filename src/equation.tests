@@ -1,11 +1,10 @@
 import random
+import ./model { plenty }
 
 type Coefficient = Int where -40 <= it <= 40
 type Count = Int where 1 <= it <= 6
 type Target = Int where -200 <= it <= 200
 type Terms = List<(Coefficient, Count)> where it.size <= 7
-
-const plenty = 1_000_000
 
 fn terms_of(pairs: [(Int, Int)]) -> List<Term> {
   pairs.map(((coefficient, count)) => Term { coefficient, count })

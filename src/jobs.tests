@@ -1,8 +1,6 @@
 import random
 import ./input
-import ./model { SmallWorld, job_of, reads, share_a_byte, view_of, writes }
-
-const plenty = 1_000_000
+import ./model { LowLimit, SmallWorld, job_of, plenty, reads, share_a_byte, view_of, writes }
 
 fn pairs_in(clashes: [Clash]) -> List<(Int, Int)> {
   clashes.map(clash => (Int(clash.first), Int(clash.second)))
@@ -89,8 +87,6 @@ fn many_views(edit rng: random.Rng) -> List<View> {
 
   input.parse(text).views
 }
-
-type LowLimit = Int where 0 <= it <= 12
 
 test "among many views, it lists just what comparing every contested pair does" (
   seed: u32,

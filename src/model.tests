@@ -3,6 +3,12 @@ import random
 import ./jobs { Access, Job }
 import ./views { Dimension, View }
 
+// A work limit that decides any small pair.
+pub const plenty = 1_000_000
+
+// A work limit that leaves some small pairs undecided.
+pub type LowLimit = Int where 0 <= it <= 30
+
 type SmallStart = Int where 0 <= it <= 40
 type SmallCount = Int where 0 <= it <= 5
 type SmallStep = Int where -12 <= it <= 12

@@ -1,8 +1,7 @@
-import ./model { SmallWorld, every_byte, job_of, reads, share_a_byte, view_of, writes }
+import ./model {
+  LowLimit, SmallWorld, every_byte, job_of, plenty, reads, share_a_byte, view_of, writes,
+}
 
-const plenty = 1_000_000
-
-type LowLimit = Int where 0 <= it <= 30
 type SmallSize = Int where 1 <= it <= 3
 
 fn batches_of(

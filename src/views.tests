@@ -1,8 +1,6 @@
 import random
-import ./model { SmallView, expect_reaches, share_a_byte, view_of }
+import ./model { SmallView, expect_reaches, plenty, share_a_byte, view_of }
 import ./slices { any_array }
-
-const plenty = 1_000_000
 
 fn expect_clash(first: View, second: View, work_limit: Int) {
   verdict = compare(first, second, work_limit)

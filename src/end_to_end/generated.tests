@@ -4,11 +4,9 @@ import server/scenarios { CommandResult, run_command }
 import /src/jobs { Job }
 import /src/listed { Listed, any_listed_views, without_checked_sharing }
 import /src/main { with_tool }
-import /src/model { SmallView, SmallWorld, any_jobs, busy_world }
+import /src/model { LowLimit, SmallView, SmallWorld, any_jobs, busy_world }
 import /src/printed { expect_true_comparison, expect_true_plan, input_text, jobs_text }
 import /src/views { View }
-
-type LowLimit = Int where 0 <= it <= 30
 
 // Runs a command that has no mistake in it. The default limit has to decide any small views.
 fn run_on(input: Str, arguments: Str, work_limit: Int?) -> CommandResult {

@@ -1,5 +1,5 @@
 // Examples of `compare`.
-import server/scenarios { CommandResult, run_command }
+import server/scenarios { CommandResult, run_command, write_file }
 import /src/main { antennas, vis, with_tool }
 
 test "compare exits with 0 if the named views are apart" with scenarios {
@@ -153,5 +153,58 @@ test "compare only skips by of=, and never skips named views" with scenarios {
     expect run_command("compare - a half one", input).stdout.count("clash") == 3
     expect run_command("compare -", input: input.replace("of=half", "of=a"))
       == CommandResult { exit_code: 1, stdout: clash }
+  })
+}
+
+test "a view may run backward, be one byte, be empty or stand still" with scenarios {
+  input = """
+    view back start=30 i=4*-10
+    view point start=20
+    view empty start=20 i=0*1
+    view still start=7 i=5*0
+
+    """
+  stdout = """
+    clash at byte 20: back[i=1] and point[]
+    apart: back and empty
+    apart: back and still
+    apart: point and empty
+    apart: point and still
+    apart: empty and still
+
+    """
+  with_tool(() => {
+    write_file("views.txt", input)
+    expect run_command("compare views.txt") == CommandResult { exit_code: 1, stdout }
+  })
+}
+
+test "compare reads past a byte order mark, comments and CR LF" with scenarios {
+  input = "\u{feff}# Two views\r\nview a start=0 i=2*4 # a note\r\n\r\nview -h start=4\r\n"
+  with_tool(() => {
+    expect run_command("compare - -- a -h", input)
+      == CommandResult { exit_code: 1, stdout: "clash at byte 4: a[i=1] and -h[]\n" }
+  })
+}
+
+test "views that start together or lie in separate ranges need no steps" with scenarios {
+  input = """
+    view even start=0 i=4*2
+    view odd start=1 i=4*2
+    view head start=0
+    view far start=50 i=4*2
+
+    """
+  stdout = """
+    undecided: even and odd are treated as clashing
+    clash at byte 0: even[i=0] and head[]
+    apart: even and far
+    apart: odd and head
+    apart: odd and far
+    apart: head and far
+
+    """
+  with_tool(() => {
+    expect run_command("--work-limit 0 compare -", input) == CommandResult { exit_code: 1, stdout }
   })
 }

@@ -284,3 +284,61 @@ test "a writer waits for the first of the overlapping slices that it touches" wi
     expect run_command("plan -", input) == CommandResult { stdout }
   })
 }
+
+test "a reason goes by the job's own line, then the views' order, then the jobs'" with scenarios {
+  input = """
+    view a start=0
+    view b start=1
+    view both start=0 i=2*1
+    job first writes=b
+    job second writes=a
+    job sum reads=both
+    job pair reads=b,a
+    job again reads=a
+    job clear writes=a
+
+    """
+  stdout = """
+    clash at byte 0: a[] and a[]
+    clash at byte 0: a[] and both[i=0]
+    clash at byte 1: b[] and b[]
+    clash at byte 1: b[] and both[i=1]
+
+    batch 1
+      first
+      second
+    batch 2
+      sum (reads both after second writes a)
+      pair (reads b after first writes b)
+      again (reads a after second writes a)
+    batch 3
+      clear (writes a after pair reads a)
+
+    """
+  with_tool(() => {
+    expect run_command("plan -", input) == CommandResult { stdout }
+  })
+}
+
+test "a job never clashes with itself, and may repeat or leave out its lists" with scenarios {
+  input = """
+    view x start=0 i=8*1
+    view y start=4 i=8*1
+    view z start=100 i=3*0
+    job solo reads=x writes=y reads=y writes=x,z
+    job idle
+
+    """
+  with_tool(() => {
+    expect run_command("plan -", input) == CommandResult { stdout: "batch 1\n  solo\n  idle\n" }
+  })
+}
+
+test "a view and an array may reach the buffer's last byte" with scenarios {
+  input = """
+    view last start=4611686018427387903
+    array all start=0 element=1 i=4611686018427387904
+
+    """
+  with_tool(() => { expect run_command("plan -", input) == CommandResult {} })
+}

@@ -45,6 +45,16 @@ test "a slice that runs past its parent is refused" with scenarios {
   })
 }
 
+test "a negative count or index is refused" with scenarios {
+  range = "has to be a whole number from 0 to 9223372036854775807"
+  with_tool(() => {
+    expect run_command("plan -", "view a start=0\nview b start=0 i=-1*8\njob fill writes=a\n")
+      == refused("line 2: the count '-1' {range}")
+    expect run_command("compare -", "array a start=0 element=8 i=4\nslice s of=a i=-1\n")
+      == refused("line 2: the index '-1' {range}")
+  })
+}
+
 test "a # in a job's name doesn't hide what the job writes" with scenarios {
   input = "view raw start=0\njob fill#1 writes=raw\njob sum#1 reads=raw"
   with_tool(() => {

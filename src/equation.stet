@@ -1,9 +1,10 @@
 // Solves `c0*x0 + c1*x1 + … == target` in whole numbers, where each unknown has a bound.
 //
-// The search sorts the terms by size and cuts them into two groups. A group's sum is a multiple of
-// its common divisor, within a known range, which leaves only some ways to split the target between
-// the groups. The search takes the cut with the fewest splits, and tries each on both groups. In a
-// buffer whose axes nest, some cut has only one or two splits, however large the counts are.
+// The search sorts the terms by size and divides them into two groups. A group's sum is a multiple
+// of its common divisor, within a known range, which leaves only some ways to split the target
+// between the groups. The search takes the grouping with the fewest splits, and tries each on both
+// groups. In a buffer whose axes nest, some grouping has only one or two splits, however large the
+// counts are.
 import ./divisors { Multiples, Progression, splits }
 
 part proofs/deciding, proofs/equation
@@ -31,7 +32,7 @@ pub spec fn width_of(terms: [Term]) -> Int {
   terms.sum(term => max(term.coefficient, -term.coefficient) * (term.count - 1))
 }
 
-// A work limit that's enough for `size` terms, if no cut leaves over `most_splits` splits to try.
+// A work limit that's enough for `size` terms, if no grouping leaves over `most_splits` splits.
 pub spec fn enough_steps(size: Int, most_splits: Int) -> Int {
   if size <= 1 { size } else { 2 * size * (most_splits + 1).power(size - 2) }
 }
@@ -50,16 +51,16 @@ fn Unknown.sums(self) -> Multiples {
   Multiples { divisor: @coefficient.abs(), low: min(reach, 0), high: max(reach, 0) }
 }
 
-// A cut before the unknown `at`. The left group's share of the target is one of `splits`, times
-// `divisor`.
-data Cut { at: Size, divisor: Int, splits: Progression }
+// The unknowns before `at` are the left group, and the rest are the right. The left group's share
+// of the target is one of `splits`, times `divisor`.
+data Grouping { at: Size, divisor: Int, splits: Progression }
 
-// Returns the cut that leaves the fewest splits to try.
-fn best_cut(unknowns: [Unknown], target: Int) -> Cut {
+// Returns the grouping that leaves the fewest splits to try.
+fn best_grouping(unknowns: [Unknown], target: Int) -> Grouping {
   require unknowns.size >= 2
   proved require width(unknowns) < Int.max_value()
   claim every most: Int {
-    if has_good_cut(unknowns, most) { result.splits.count <= most }
+    if has_good_grouping(unknowns, most) { result.splits.count <= most }
   }
 
   claim if unknowns.size == 2 { is_exact(result, unknowns, target) }
@@ -80,8 +81,8 @@ fn best_cut(unknowns: [Unknown], target: Int) -> Cut {
   }
 
   var left = unknowns[0].sums()
-  var best = Cut { at: 1, divisor: left.divisor, splits: splits(left, sums_from[1], target) }
-  proof cut_misses_nothing(best, unknowns, left, sums_from[1], target)
+  var best = Grouping { at: 1, divisor: left.divisor, splits: splits(left, sums_from[1], target) }
+  proof grouping_misses_nothing(best, unknowns, left, sums_from[1], target)
   prove if best.splits.count > 0 {
     share = (best.splits.first + best.splits.gap * 0) * left.divisor
     left.has(share) and sums_from[1].has(target - share)
@@ -95,9 +96,9 @@ fn best_cut(unknowns: [Unknown], target: Int) -> Cut {
     proof describes_both(left, unknowns[..at - 1], unknowns[at - 1].sums(), [unknowns[at - 1]])
     prove unknowns[..at - 1] + [unknowns[at - 1]] == unknowns[..at]
     left = left.plus(unknowns[at - 1].sums())
-    cut = Cut { at, divisor: left.divisor, splits: splits(left, sums_from[at], target) }
-    proof cut_misses_nothing(cut, unknowns, left, sums_from[at], target)
-    if cut.splits.count < best.splits.count { best = cut }
+    grouping = Grouping { at, divisor: left.divisor, splits: splits(left, sums_from[at], target) }
+    proof grouping_misses_nothing(grouping, unknowns, left, sums_from[at], target)
+    if grouping.splits.count < best.splits.count { best = grouping }
   }
 
   best
@@ -135,7 +136,7 @@ fn Search.find(edit self, unknowns: [Unknown], target: Int, levels_left: Levels)
 
   claim only_changes(unknowns, old @values, @values)
 
-  // The steps pay for every cut that's weighed, and for every group that's searched.
+  // The steps pay for every grouping that's weighed, and for every group that's searched.
   claim min(old @steps_left, 0) <= @steps_left <= old @steps_left
   claim splits.calls.size <= old @steps_left - @steps_left
   claim Search.find.calls.size + (if succeeds and unknowns.size > 0 { 1 } else { 0 })
@@ -163,12 +164,12 @@ fn Search.find(edit self, unknowns: [Unknown], target: Int, levels_left: Levels)
     return true
   }
 
-  cut = best_cut(unknowns, target)
+  grouping = best_grouping(unknowns, target)
   proof parts_are_narrower(unknowns)
-  for turn in 0..cut.splits.count {
+  for turn in 0..grouping.splits.count {
     // Each split so far has failed in one of its groups. If they all do, there's no solution.
     invariant every done in 0..turn {
-      is_ruled_out(cut, position_for(done, cut.splits.count), unknowns, target)
+      is_ruled_out(grouping, position_for(done, grouping.splits.count), unknowns, target)
     }
 
     invariant only_changes(unknowns, old @values, @values)
@@ -177,23 +178,23 @@ fn Search.find(edit self, unknowns: [Unknown], target: Int, levels_left: Levels)
     invariant if unknowns.size == 2 { turn == 0 }
     invariant every most: Int {
       if is_easy(unknowns, most) {
-        old @steps_left - @steps_left <= steps_after(turn, unknowns.size, cut.at, most)
+        old @steps_left - @steps_left <= steps_after(turn, unknowns.size, grouping.at, most)
       }
     }
 
-    proof is_within_budget(unknowns, cut, turn)
-    share = cut.splits.at(position_for(turn, cut.splits.count)) * cut.divisor
-    if not @find(unknowns[cut.at..], target - share, levels_left - 1) { continue }
+    proof is_within_budget(unknowns, grouping, turn)
+    share = grouping.splits.at(position_for(turn, grouping.splits.count)) * grouping.divisor
+    if not @find(unknowns[grouping.at..], target - share, levels_left - 1) { continue }
 
     spec halfway = @values
-    if @find(unknowns[..cut.at], share, levels_left - 1) {
-      proof keeps_other_group(unknowns, cut.at, halfway, @values)
+    if @find(unknowns[..grouping.at], share, levels_left - 1) {
+      proof keeps_other_group(unknowns, grouping.at, halfway, @values)
       return true
     }
   }
 
-  proof is_within_budget(unknowns, cut, cut.splits.count)
-  proof all_ruled_out(cut, unknowns, target)
+  proof is_within_budget(unknowns, grouping, grouping.splits.count)
+  proof all_ruled_out(grouping, unknowns, target)
   false
 }
 

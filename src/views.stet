@@ -307,9 +307,9 @@ pub fn compare(first: View, second: View, work_limit: Int) -> Verdict {
     }
   }
 
-  // The limit bounds how many cuts it weighs and how many groups it searches. These count the calls
-  // that are really made, so they don't trust the search's own counter. Views of one array aren't
-  // searched, and take one equation for each dimension.
+  // The limit bounds how many groupings it weighs and how many groups it searches. These count the
+  // calls that are really made, so they don't trust the search's own counter. Views of one array
+  // aren't searched, and take one equation for each dimension.
   claim terminates
   claim if succeeds {
     divisors.splits.calls.size

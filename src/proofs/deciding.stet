@@ -6,15 +6,15 @@ spec fn Unknown.can_make(self, sum: Int) -> Bool {
 }
 
 // With one unknown in each group, every split is a solution, so the first one ends the search.
-spec fn is_exact(cut: Cut, unknowns: [Unknown], target: Int) -> Bool {
-  share = cut.splits.first * cut.divisor
+spec fn is_exact(grouping: Grouping, unknowns: [Unknown], target: Int) -> Bool {
+  share = grouping.splits.first * grouping.divisor
   unknowns.size == 2
-    and (cut.splits.count == 0
+    and (grouping.splits.count == 0
       or (unknowns[0].can_make(share) and unknowns[1].can_make(target - share)))
 }
 
-// Whatever the target is, some cut leaves at most `most` splits.
-spec fn has_good_cut(unknowns: [Unknown], most: Int) -> Bool {
+// Whatever the target is, some grouping leaves at most `most` splits.
+spec fn has_good_grouping(unknowns: [Unknown], most: Int) -> Bool {
   unknowns.size > 0 and unknowns[0].count <= most
 }
 
@@ -23,7 +23,7 @@ spec fn is_easy(unknowns: [Unknown], most: Int) -> Bool {
   decreases unknowns.size
 
   if unknowns.size <= 2 { return most >= 1 }
-  most >= 1 and has_good_cut(unknowns, most) and every at in 1..unknowns.size {
+  most >= 1 and has_good_grouping(unknowns, most) and every at in 1..unknowns.size {
     is_easy(unknowns[..at], most) and is_easy(unknowns[at..], most)
   }
 }
@@ -54,24 +54,25 @@ proof fn turns_are_affordable(turns: Int, size: Int, at: Int, most: Int) {
 }
 
 // There are steps enough for the turns so far, and for the next one if there's a split left.
-proof fn is_within_budget(unknowns: [Unknown], cut: Cut, turn: Int) {
-  require 0 < cut.at < unknowns.size, 0 <= turn <= cut.splits.count
+proof fn is_within_budget(unknowns: [Unknown], grouping: Grouping, turn: Int) {
+  require 0 < grouping.at < unknowns.size, 0 <= turn <= grouping.splits.count
   require unknowns.size > 2 or turn == 0
   require every most: Int {
-    if has_good_cut(unknowns, most) { cut.splits.count <= most }
+    if has_good_grouping(unknowns, most) { grouping.splits.count <= most }
   }
 
-  spec turns = min(turn + 1, cut.splits.count)
+  spec turns = min(turn + 1, grouping.splits.count)
   claim every most: Int {
     if is_easy(unknowns, most) {
-      is_easy(unknowns[..cut.at], most)
-        and is_easy(unknowns[cut.at..], most)
-        and enough_steps(cut.at, most) >= 0
-        and steps_after(turns, unknowns.size, cut.at, most) <= enough_steps(unknowns.size, most)
+      is_easy(unknowns[..grouping.at], most)
+        and is_easy(unknowns[grouping.at..], most)
+        and enough_steps(grouping.at, most) >= 0
+        and steps_after(turns, unknowns.size, grouping.at, most)
+          <= enough_steps(unknowns.size, most)
     }
   } by {
-    turns_are_affordable(turns, unknowns.size, cut.at, most)
-    fewer_need_less(cut.at, cut.at, most)
+    turns_are_affordable(turns, unknowns.size, grouping.at, most)
+    fewer_need_less(grouping.at, grouping.at, most)
   }
 }
 

@@ -59,9 +59,9 @@ proof fn parts_are_narrower(unknowns: [Unknown]) {
 }
 
 // Both groups' shares of each split fit in an Int, and can be negated.
-spec fn has_small_shares(cut: Cut, target: Int) -> Bool {
-  cut.splits.fits() and every position in 0..cut.splits.count {
-    share = (cut.splits.first + cut.splits.gap * position) * cut.divisor
+spec fn has_small_shares(grouping: Grouping, target: Int) -> Bool {
+  grouping.splits.fits() and every position in 0..grouping.splits.count {
+    share = (grouping.splits.first + grouping.splits.gap * position) * grouping.divisor
     Int.min_value() < share <= Int.max_value()
       and Int.min_value() < target - share <= Int.max_value()
   }
@@ -74,22 +74,22 @@ spec fn describes(sums: Multiples, unknowns: [Unknown]) -> Bool {
   }
 }
 
-// Every solution splits the target in one of the cut's ways.
-spec fn misses_nothing(cut: Cut, unknowns: [Unknown], target: Int) -> Bool {
-  0 < cut.at < unknowns.size and cut.divisor > 0 and every values: List<Int> {
+// Every solution splits the target in one of the grouping's ways.
+spec fn misses_nothing(grouping: Grouping, unknowns: [Unknown], target: Int) -> Bool {
+  0 < grouping.at < unknowns.size and grouping.divisor > 0 and every values: List<Int> {
     if fits(unknowns, values) and total(unknowns, values) == target {
-      total(unknowns[..cut.at], values) % cut.divisor == 0
-        and cut.splits.has(total(unknowns[..cut.at], values) / cut.divisor)
+      total(unknowns[..grouping.at], values) % grouping.divisor == 0
+        and grouping.splits.has(total(unknowns[..grouping.at], values) / grouping.divisor)
     }
   }
 }
 
 // One of the groups can't make its share of the split at `position`.
-spec fn is_ruled_out(cut: Cut, position: Int, unknowns: [Unknown], target: Int) -> Bool {
-  share = (cut.splits.first + cut.splits.gap * position) * cut.divisor
-  cut.at <= unknowns.size
-    and (never_adds_up(unknowns[..cut.at], share)
-      or never_adds_up(unknowns[cut.at..], target - share))
+spec fn is_ruled_out(grouping: Grouping, position: Int, unknowns: [Unknown], target: Int) -> Bool {
+  share = (grouping.splits.first + grouping.splits.gap * position) * grouping.divisor
+  grouping.at <= unknowns.size
+    and (never_adds_up(unknowns[..grouping.at], share)
+      or never_adds_up(unknowns[grouping.at..], target - share))
 }
 
 proof fn describes_both(
@@ -104,26 +104,26 @@ proof fn describes_both(
   claim if left_sums.plus(right_sums) returns sums { describes(sums, left + right) }
 }
 
-proof fn cut_misses_nothing(
-  cut: Cut,
+proof fn grouping_misses_nothing(
+  grouping: Grouping,
   unknowns: [Unknown],
   left: Multiples,
   right: Multiples,
   target: Int,
 ) {
-  require 0 < cut.at < unknowns.size, cut.divisor == left.divisor
-  require describes(left, unknowns[..cut.at]), describes(right, unknowns[cut.at..])
+  require 0 < grouping.at < unknowns.size, grouping.divisor == left.divisor
+  require describes(left, unknowns[..grouping.at]), describes(right, unknowns[grouping.at..])
   require every share: Int {
-    if left.has(share) and right.has(target - share) { cut.splits.has(share / left.divisor) }
+    if left.has(share) and right.has(target - share) { grouping.splits.has(share / left.divisor) }
   }
 
-  claim misses_nothing(cut, unknowns, target)
+  claim misses_nothing(grouping, unknowns, target)
 }
 
-proof fn all_ruled_out(cut: Cut, unknowns: [Unknown], target: Int) {
-  require misses_nothing(cut, unknowns, target)
-  require every turn in 0..cut.splits.count {
-    is_ruled_out(cut, position_for(turn, cut.splits.count), unknowns, target)
+proof fn all_ruled_out(grouping: Grouping, unknowns: [Unknown], target: Int) {
+  require misses_nothing(grouping, unknowns, target)
+  require every turn in 0..grouping.splits.count {
+    is_ruled_out(grouping, position_for(turn, grouping.splits.count), unknowns, target)
   }
 
   claim never_adds_up(unknowns, target)
@@ -132,9 +132,9 @@ proof fn all_ruled_out(cut: Cut, unknowns: [Unknown], target: Int) {
     if fits(unknowns, values) { total(unknowns, values) != target }
   } by {
     if total(unknowns, values) == target {
-      share = total(unknowns[..cut.at], values)
-      position = cut.splits.position_of(share / cut.divisor)
-      count = cut.splits.count
+      share = total(unknowns[..grouping.at], values)
+      position = grouping.splits.position_of(share / grouping.divisor)
+      count = grouping.splits.count
       turn = if position == 0 {
         0
       } else if position > count / 2 {

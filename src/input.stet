@@ -12,7 +12,7 @@ import ./views { Address, Count, Dimension, OutsideBuffer, Step, View, last_byte
 
 pub type Input {
   pub readonly views: List<View> = [],
-  pub readonly parents: List<Size?> = [],  // For each view, the one that it was cut from.
+  pub readonly parents: List<Size?> = [],  // For each view, the one that its `of=` names.
   pub readonly jobs: List<Job> = [],
   job_names: Set<Text> = Set(),
   view_ids: Map<Text, Size> = Map(),  // Each view's position in `views`, by its name.

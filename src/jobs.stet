@@ -3,7 +3,7 @@ import ./cuts { best_cut }
 import ./ranges { Range, are_ranges_of, sorted_ranges }
 import ./views { Verdict, View, are_apart, are_plainly_apart, compare }
 
-part pairing, proofs/jobs
+part pairs_for_plan, proofs/jobs
 
 // A job's use of a view, which is given by its position in the list of views.
 pub data Access { view: Size, writes: Bool }

@@ -57,7 +57,7 @@ fn is_fought_over(jobs: [Job], one: Size, other: Size) -> Bool {
   false
 }
 
-// Makes over a hundred views, which are plain or are cut from a few arrays that may overlap.
+// Makes over a hundred views, which are plain or are sliced from a few arrays that may overlap.
 fn many_views(edit rng: random.Rng) -> List<View> {
   var text = ""
   array_count = 1 + rng.below(3)

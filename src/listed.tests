@@ -10,7 +10,7 @@ pub data Listed {
   name: Text,
   line: Text,  // This declares it.
   array: Text,
-  cut_from: List<Text>,
+  sliced_from: List<Text>,
   start: Int,  // This is the array's start.
   element: Int,
   axes: List<ListedAxis>,
@@ -29,7 +29,7 @@ fn any_array(name: Str, edit rng: random.Rng) -> Listed {
   }
 
   line = "array {name} start={start} element={element}{words}\n"
-  Listed { name, line, array: name, cut_from: [], start, element, axes }
+  Listed { name, line, array: name, sliced_from: [], start, element, axes }
 }
 
 // Returns a pick's text, and the indexes that it takes.
@@ -67,7 +67,7 @@ fn Listed.any_slice(self, name: Str, edit rng: random.Rng) -> Listed {
 
   rng.shuffle(edit words)
   line = "slice {name} of={@name}{words.join("")}\n"
-  Listed { ..self, name, line, cut_from: @cut_from + [@name], axes }
+  Listed { ..self, name, line, sliced_from: @sliced_from + [@name], axes }
 }
 
 // Makes arrays that are close enough to meet, and slices of them at any depth, in a mixed order.

@@ -5,7 +5,7 @@ import cli
 import io
 import system
 import ./input { BadLine, Input }
-import ./pairs { are_all_apart, compare_pairs }
+import ./pairs_for_compare { are_all_apart, compare_pairs }
 import ./plans
 import ./report
 import ./room { BatchSize }
@@ -66,7 +66,7 @@ fn chosen_views(given: Input, names: [Text]) -> List<Size> {
 fn run_compare(views: [View], ids: [Size], parents: [Size?], work_limit: Int) -> u8 {
   proved require every id in ids { id < views.size }
 
-  // The command only succeeds if no two of them share a byte, unless one was cut from the other.
+  // The command only succeeds if no two of them share a byte, unless one was sliced from the other.
   claim if succeeds and result == 0 { are_all_apart(views, ids, parents, ids.size) }
 
   var is_clear = false
@@ -88,7 +88,7 @@ fn run(options: Options) -> u8 {
     :compare(file, names) => {
       given = read_input(file)
 
-      // Named views are all compared, whichever they were cut from.
+      // Named views are all compared, whichever they were sliced from.
       parents = if names.is_empty() { given.parents[..] } else { [] }
       run_compare(given.views, chosen_views(given, names), parents, options.work_limit)
     }

@@ -120,7 +120,7 @@ test "huge slices of one array are decided with no steps" with scenarios {
   })
 }
 
-test "compare skips a view and those cut from it" with scenarios {
+test "compare skips a view and those sliced from it" with scenarios {
   input = vis + """
     slice core of=vis antenna=:48
     slice outer of=vis antenna=48:

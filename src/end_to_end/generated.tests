@@ -38,7 +38,7 @@ fn expect_true_output(sample: Sample, work_limit: Int?) {
   expect_true_plan(without_checked_sharing(planned.stdout, listed), views, jobs)
 
   of_all = run_on(input, "compare -", work_limit)
-  skipped = listed.flat_map(view => view.cut_from.map(outer => (outer, view.name)))
+  skipped = listed.flat_map(view => view.sliced_from.map(outer => (outer, view.name)))
   stdout = without_checked_sharing(of_all.stdout, listed)
   expect_true_comparison(stdout, of_all.exit_code, views, skipped)
 

@@ -1,5 +1,6 @@
-// Pairs the views that are written with those that are used, without looking at every pair. It
-// cuts both groups again and again, until they're small or most of their pairs meet.
+// The pairs of views that `plan` tries. It pairs the views that are written with those that are
+// used, without looking at every pair. To do so, it cuts both groups again and again, until they're
+// small or most of their pairs meet.
 part of jobs
 
 // Two groups of up to this many views each are quicker to go through than to cut.

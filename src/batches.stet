@@ -74,7 +74,7 @@ pub spec fn only_passes_full(placements: [Placement], batch_size: BatchSize?, id
 }
 
 // A job that has been placed did make this visit.
-spec fn is_real(visit: Visit, jobs: [Job], placements: [Placement]) -> Bool {
+spec fn was_made(visit: Visit, jobs: [Job], placements: [Placement]) -> Bool {
   visit.job < min(jobs.size, placements.size)
     and visit.batch == placements[visit.job].batch
     and jobs[visit.job].accesses.has(visit.access)
@@ -155,7 +155,7 @@ pub fn arrange(
       }
     }
 
-    invariant every visit in visits.all { is_real(visit, jobs, placements) }
+    invariant every visit in visits.all { was_made(visit, jobs, placements) }
 
     earliest = earliest_for(job, visits)
     placement = Placement { batch: room.add_job(earliest.batch), earliest }

@@ -96,7 +96,7 @@ spec fn is_counted(usages: [Usage], job: Int, access: Access) -> Bool {
 
 fn usage_of(view_count: Size, jobs: [Job]) -> List<Usage> {
   proved require have_known_views(jobs, view_count)
-  claim result.size == view_count and are_real(result, jobs)
+  claim result.size == view_count and count_only_real_uses(result, jobs)
   claim every usage in result { usage.writers is :nobody or usage.users is not :nobody }
   claim every id, job in jobs {
     every access in job.accesses { is_counted(result, id, access) }

@@ -34,11 +34,11 @@ fn leads(usages: [Usage], written: Size, used: Size) -> Bool {
 fn Pairing.compare_all(edit self, written: [Range], used: [Range]) {
   proved require are_ranges_of(@views, written) and are_ranges_of(@views, used)
   proved require every clash in @clashes { not is_led_from(@usages, written, clash) }
-  claim only_adds(@usages, written, old @clashes, @clashes)
+  claim only_adds_led_from(@usages, written, old @clashes, @clashes)
   claim every one in written, other in used { @has_settled(one.view, other.view) }
 
   for at, one in written {
-    invariant only_adds(@usages, written[..at], old @clashes, @clashes)
+    invariant only_adds_led_from(@usages, written[..at], old @clashes, @clashes)
     invariant every done in written[..at], other in used { @has_settled(done.view, other.view) }
 
     spec before = @clashes
@@ -66,7 +66,7 @@ fn Pairing.add_clashes(edit self, written: [Range], used: [Range], levels_left: 
   decreases levels_left
   proved require are_ranges_of(@views, written) and are_ranges_of(@views, used)
   proved require every clash in @clashes { not is_led_from(@usages, written, clash) }
-  claim only_adds(@usages, written, old @clashes, @clashes)
+  claim only_adds_led_from(@usages, written, old @clashes, @clashes)
   claim every one in written, other in used { @has_settled(one.view, other.view) }
 
   is_small = max(written.size, used.size) <= few or min(written.size, used.size) <= 1

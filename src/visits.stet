@@ -27,7 +27,7 @@ fn add_to_each(edit latest: [Latest], views: [Size], visit: Visit) {
   claim every view in views { latest[view].covers(visit) }
   claim every view, now in latest {
     if views.has(view) {
-      only_adds((old latest)[view], now, visit)
+      only_moves_up_to((old latest)[view], now, visit)
     } else {
       now == (old latest)[view]
     }
@@ -55,7 +55,7 @@ pub type Visits {
   }
 
   claim every visit in @all { is_recorded(visit, @busier, @to_view, @to_quieter) }
-  claim are_real(@all, @busier, @to_view, @to_quieter)
+  claim keep_only_real_visits(@all, @busier, @to_view, @to_quieter)
 
 pub fn Visits.view_count(self) -> Size { @busier.size }
 

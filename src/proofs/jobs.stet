@@ -19,7 +19,7 @@ spec fn Who.is_real(self, jobs: [Job], view: Int, must_write: Bool) -> Bool {
   }
 }
 
-spec fn are_real(usages: [Usage], jobs: [Job]) -> Bool {
+spec fn count_only_real_uses(usages: [Usage], jobs: [Job]) -> Bool {
   every view, usage in usages {
     usage.users.is_real(jobs, view, false) and usage.writers.is_real(jobs, view, true)
   }
@@ -46,7 +46,7 @@ spec fn is_led_from(usages: [Usage], written: [Range], clash: Clash) -> Bool {
 }
 
 // The clashes are kept, and one of these views leads each that's new.
-spec fn only_adds(usages: [Usage], written: [Range], was: [Clash], now: [Clash]) -> Bool {
+spec fn only_adds_led_from(usages: [Usage], written: [Range], was: [Clash], now: [Clash]) -> Bool {
   was.is_prefix_of(now) and every k in was.size..now.size { is_led_from(usages, written, now[k]) }
 }
 

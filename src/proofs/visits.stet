@@ -14,7 +14,7 @@ spec fn Latest.covers(self, visit: Visit) -> Bool {
 }
 
 // Each of the two is as it was, or it's this visit, which is no earlier.
-spec fn only_adds(was: Latest, now: Latest, visit: Visit) -> Bool {
+spec fn only_moves_up_to(was: Latest, now: Latest, visit: Visit) -> Bool {
   (now.use == was.use or (now.use == visit and visit.batch >= batch_of(was.use)))
     and (now.write == was.write
       or (now.write == visit and visit.batch >= batch_of(was.write) and visit.access.writes))
@@ -35,7 +35,7 @@ spec fn is_recorded(
 }
 
 // Each visit that's kept was made, and to a view that it's kept for.
-spec fn are_real(
+spec fn keep_only_real_visits(
   all: [Visit],
   busier: [List<Size>],
   to_view: [Latest],

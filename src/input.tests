@@ -1,8 +1,8 @@
 import random
 import ./listed { any_listed_views }
 import ./model { busy_world, every_byte, reads, writes }
+import ./nested { any_layout }
 import ./printed { input_text }
-import ./slices { any_array }
 
 fn error_in(text: Str) -> Text {
   _ = parse(text) catch e { return "{e.number}: {e.message}" }
@@ -226,7 +226,7 @@ test "what's written out reads back the same, however large its numbers are" {
   var rng = random.new(6)
   for _ in 0..300 {
     (small_views, jobs) = busy_world(edit rng)
-    views = small_views + [any_array(edit rng).any_slice(edit rng).view]
+    views = small_views + [any_layout(edit rng).any_view(edit rng).view]
     input = parse(input_text(views, jobs))
     expect input.views == views
     expect input.jobs == jobs

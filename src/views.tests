@@ -1,6 +1,6 @@
 import random
 import ./model { SmallView, expect_reaches, plenty, share_a_byte, view_of }
-import ./slices { any_array }
+import ./nested { any_layout }
 
 fn expect_clash(first: View, second: View, work_limit: Int) {
   verdict = compare(first, second, work_limit)
@@ -70,11 +70,11 @@ test "antennas of a terabyte buffer are told apart in a few steps" {
   expect compare(view_of(0, shape), view_of(8, shape), 0) == :undecided
 }
 
-test "large slices of one array are decided rightly, within 100 steps" {
+test "large plain views of one nested layout are decided rightly, within 100 steps" {
   var rng = random.new(4), clash_count = 0, searched_apart_count = 0
   for _ in 0..20_000 {
-    array = any_array(edit rng)
-    (first, second) = (array.any_slice(edit rng), array.any_slice(edit rng))
+    layout = any_layout(edit rng)
+    (first, second) = (layout.any_view(edit rng), layout.any_view(edit rng))
     if first.meets(second) {
       expect_clash(first.view, second.view, 100)
       clash_count += 1
@@ -84,7 +84,7 @@ test "large slices of one array are decided rightly, within 100 steps" {
     }
   }
 
-  // The slices would show little if they all clashed, or were apart by their ranges alone.
+  // The views would show little if they all clashed, or were apart by their ranges alone.
   expect clash_count > 4000 and searched_apart_count > 4000
 }
 

@@ -1,5 +1,6 @@
-// Makes large slices of one array. They're too large to list, but two of them share a byte just
-// when they share an index on every axis, which gives the right answer without any equation.
+// Makes large plain views of one nested layout, which the program has to search. They're too large
+// to list, but two of them share a byte just when they share an index on every axis, which gives
+// the right answer without any equation.
 import random
 import ./model { view_of }
 import ./views { View }
@@ -22,7 +23,7 @@ fn Span.meets(self, other: Span) -> Bool {
 }
 
 // Favors what people write: a whole axis, a single index, and ends near the middle, where those of
-// two slices only just meet or miss.
+// two views only just meet or miss.
 fn any_span(size: Int, edit rng: random.Rng) -> Span {
   near_middle = (size / 2 + rng.below(5) - 2).clamp(0, size - 1)
   (one, other) = match rng.below(8) {
@@ -39,10 +40,10 @@ fn any_span(size: Int, edit rng: random.Rng) -> Span {
 
 data Axis { size: Int, step: Int }
 
-// An array of up to 6 axes and 2^60 bytes, innermost axis first. Its rows may be padded.
-pub type Array { start: Int, axes: List<Axis> }
+// A layout of up to 6 axes and 2^60 bytes, innermost axis first. Its rows may be padded.
+pub type Layout { start: Int, axes: List<Axis> }
 
-pub fn any_array(edit rng: random.Rng) -> Array {
+pub fn any_layout(edit rng: random.Rng) -> Layout {
   axis_count = 1 + rng.below(6)
   var axes = List<Axis>(), step = 1
   for _ in 0..axis_count {
@@ -52,13 +53,13 @@ pub fn any_array(edit rng: random.Rng) -> Array {
     step = step * size + if rng.below(4) == 0 { rng.below(step) } else { 0 }
   }
 
-  Array { start: rng.below(1 << 40), axes }
+  Layout { start: rng.below(1 << 40), axes }
 }
 
-pub type ArraySlice { pub readonly view: View, spans: List<Span> }
+pub type NestedView { pub readonly view: View, spans: List<Span> }
 
 // The view may run backward along any axis, and lists the axes in any order.
-pub fn Array.any_slice(self, edit rng: random.Rng) -> ArraySlice {
+pub fn Layout.any_view(self, edit rng: random.Rng) -> NestedView {
   var start = @start, shape = List<(Int, Int)>(), spans = List<Span>()
   for axis in @axes {
     span = any_span(axis.size, edit rng)
@@ -71,10 +72,10 @@ pub fn Array.any_slice(self, edit rng: random.Rng) -> ArraySlice {
   }
 
   rng.shuffle(edit shape)
-  ArraySlice { view: view_of(start, shape), spans }
+  NestedView { view: view_of(start, shape), spans }
 }
 
-pub fn ArraySlice.meets(self, other: ArraySlice) -> Bool {
+pub fn NestedView.meets(self, other: NestedView) -> Bool {
   for axis, span in @spans {
     if not span.meets(other.spans[axis]) { return false }
   }

@@ -17,6 +17,7 @@ pub type Input {
   job_names: Set<Text> = Set(),
   view_ids: Map<Text, Size> = Map(),  // Each view's position in `views`, by its name.
 }
+  claim @parents.size == @views.size
   claim have_known_views(@jobs, @views.size)
   claim every name, id in @view_ids { id < @views.size and @views[id].name == name }
 

@@ -5,7 +5,7 @@ import cli
 import io
 import system
 import ./input { BadLine, Input }
-import ./pairs_for_compare { are_all_apart, compare_pairs }
+import ./pairs_for_compare { Choice, compare_pairs }
 import ./plans
 import ./report
 import ./room { BatchSize }
@@ -53,25 +53,28 @@ fn run_plan(given: Input, work_limit: Int, batch_size: BatchSize?) {
   io.with_stdout(print => report.print_plan(given.views, given.jobs, plan, print))
 }
 
-// Returns the positions of the named views, or of all the views if none is named.
-fn chosen_views(given: Input, names: [Text]) -> List<Size> {
-  if names.is_empty() { return List.filled_by(given.views.size, id => id) }
+fn choose_views(given: Input, names: [Text]) -> Choice {
+  claim if succeeds {
+    result.is_of(given.views) and (result is :all(_)) == names.is_empty()
+  }
 
-  names.map(name => {
+  if names.is_empty() { return :all(given.parents) }
+
+  :named(names.map(name => {
     given.find_view(name) else fail Refusal { message: "there's no view named '{name}'" }
-  })
+  }))
 }
 
-// Prints a line for each pair of the chosen views, and returns the exit code.
-fn run_compare(views: [View], ids: [Size], parents: [Size?], work_limit: Int) -> u8 {
-  proved require every id in ids { id < views.size }
+// Prints a line for each chosen pair of views, and returns the exit code.
+fn run_compare(views: [View], choice: Choice, work_limit: Int) -> u8 {
+  proved require choice.is_of(views)
 
-  // The command only succeeds if no two of them share a byte, unless one was sliced from the other.
-  claim if succeeds and result == 0 { are_all_apart(views, ids, parents, ids.size) }
+  // The command only succeeds if no chosen pair shares a byte.
+  claim if succeeds and result == 0 { choice.is_clear(views) }
 
   var is_clear = false
   io.with_stdout(print => {
-    is_clear = compare_pairs(views, ids, parents, work_limit, (first, second, verdict) => {
+    is_clear = compare_pairs(views, choice, work_limit, (first, second, verdict) => {
       print(report.verdict_line(first, second, verdict))
     })
   })
@@ -87,10 +90,7 @@ fn run(options: Options) -> u8 {
     }
     :compare(file, names) => {
       given = read_input(file)
-
-      // Named views are all compared, whichever they were sliced from.
-      parents = if names.is_empty() { given.parents[..] } else { [] }
-      run_compare(given.views, chosen_views(given, names), parents, options.work_limit)
+      run_compare(given.views, choose_views(given, names), options.work_limit)
     }
   }
 }

@@ -8,7 +8,7 @@ import ./arrays { Array, BadArray, DeclaredAxis, Selection, byte_axis }
 import ./divisors { Positive }
 import ./jobs { Access, Job, have_known_views }
 import ./picks { BadPick, Pick }
-import ./views { Address, Count, Dimension, OutsideBuffer, Step, View, last_byte }
+import ./views { Address, Count, Dimension, OutsideBuffer, View, last_byte }
 
 pub type Input {
   pub readonly views: List<View> = [],
@@ -51,20 +51,36 @@ fn parse_start(word: Str) -> Address {
   fail problem("the start has to be a whole number from 0 to {last_byte}")
 }
 
-fn parse_count(digits: Str) -> Count {
-  if digits.to_int() is some(number) and Count.of(number) is some(count) { return count }
-  fail problem("the count '{digits}' has to be a whole number from 0 to {Int.max_value()}")
+fn parse_number(what: Str, digits: Str, least: Int, most: Int = Int.max_value()) -> Int {
+  claim if succeeds { least <= result <= most }
+
+  if digits.to_int() is some(number) and least <= number <= most { return number }
+  fail problem("the {what} '{digits}' has to be a whole number from {least} to {most}")
 }
 
-fn parse_step(digits: Str) -> Step {
-  if digits.to_int() is some(number) and Step.of(number) is some(step) { return step }
-  fail problem("the step '{digits}' has to be a whole number from -{last_byte} to {last_byte}")
+// Reads words of the form NAME=VALUE, and refuses the first that repeats a name.
+fn parse_each_once<T>(what: Str, words: [Str], parse_word: fn(Str) -> T fails Problem) -> List<T> {
+  var parsed = List<T>(), names = Set<Text>()
+  for word in words {
+    parsed.push(parse_word(word))
+    name = word.cut('=').0
+    if names.has(name) { fail repeated(what, name) }
+    names.add(name)
+  }
+
+  parsed
 }
+
+fn repeated(what: Str, name: Str) -> Problem { problem("the {what} '{name}' is repeated") }
 
 fn parse_dimension(word: Str) -> Dimension {
   if word.cut('=') is (name, some(value)) and value.cut('*') is (count, some(step)) {
     check_name(name)
-    return Dimension { name, count: parse_count(count), step: parse_step(step) }
+    return Dimension {
+      name,
+      count: parse_number("count", count, least: 0),
+      step: parse_number("step", step, least: -last_byte, most: last_byte),
+    }
   }
 
   fail problem("expected DIMENSION=COUNT*STEP, but got '{word}'")
@@ -74,14 +90,7 @@ fn parse_view(words: [Str]) -> View {
   [name, start, ..] = words else fail problem("expected view NAME start=BYTE")
   check_name(name)
   address = parse_start(start)
-
-  var dimensions = List<Dimension>(), names = Set<Text>()
-  for word in words[2..] {
-    dimension = parse_dimension(word)
-    if names.has(dimension.name) { fail problem("the dimension '{dimension.name}' is repeated") }
-    names.add(dimension.name)
-    dimensions.push(dimension)
-  }
+  dimensions = parse_each_once("dimension", words[2..], parse_dimension)
 
   View(name, address, dimensions) catch OutsideBuffer(side) {
     fail problem(match side {
@@ -91,15 +100,10 @@ fn parse_view(words: [Str]) -> View {
   }
 }
 
-fn parse_positive(what: Str, digits: Str) -> Positive {
-  if digits.to_int() is some(number) and Positive.of(number) is some(positive) { return positive }
-  fail problem("the {what} '{digits}' has to be a whole number from 1 to {Int.max_value()}")
-}
-
 fn parse_element(word: Str) -> Positive {
   digits =
     word.strip_prefix("element=") else fail problem("expected element=SIZE, but got '{word}'")
-  parse_positive("element size", digits)
+  parse_number("element size", digits, least: 1)
 }
 
 fn parse_axis(word: Str) -> DeclaredAxis {
@@ -112,8 +116,8 @@ fn parse_axis(word: Str) -> DeclaredAxis {
   (count, step) = value.cut('*')
   DeclaredAxis {
     name,
-    count: parse_positive("count", count),
-    step: if step is some(digits) { parse_positive("step", digits) } else { none },
+    count: parse_number("count", count, least: 1),
+    step: if step is some(digits) { parse_number("step", digits, least: 1) } else { none },
   }
 }
 
@@ -124,14 +128,7 @@ fn parse_array(words: [Str]) -> View {
   check_name(name)
   address = parse_start(start)
   size = parse_element(element)
-
-  var axes = List<DeclaredAxis>(), names = Set<Text>()
-  for word in words[3..] {
-    axis = parse_axis(word)
-    if names.has(axis.name) { fail problem("the axis '{axis.name}' is repeated") }
-    names.add(axis.name)
-    axes.push(axis)
-  }
+  axes = parse_each_once("axis", words[3..], parse_axis)
 
   array = Array(name, address, size, axes) catch BadArray(reason) {
     fail problem(match reason {
@@ -143,10 +140,7 @@ fn parse_array(words: [Str]) -> View {
   View.of_selection(name, Selection.whole(array))
 }
 
-fn parse_index(digits: Str) -> Count {
-  if digits.to_int() is some(number) and Count.of(number) is some(index) { return index }
-  fail problem("the index '{digits}' has to be a whole number from 0 to {Int.max_value()}")
-}
+fn parse_index(digits: Str) -> Count { parse_number("index", digits, least: 0) }
 
 fn parse_pick(text: Str) -> Pick {
   (from, some(rest)) = text.cut(':') else return :index(parse_index(text))
@@ -154,7 +148,7 @@ fn parse_pick(text: Str) -> Pick {
   :range(
     if from.is_empty() { 0 } else { parse_index(from) },
     if to.is_empty() { none } else { parse_index(to) },
-    if stride is some(digits) { parse_positive("EVERY", digits) } else { 1 },
+    if stride is some(digits) { parse_number("EVERY", digits, least: 1) } else { 1 },
   )
 }
 
@@ -168,7 +162,7 @@ fn parse_picks(words: [Str], parent: Selection) -> Selection {
   for word in words {
     (name, some(pick)) = word.cut('=') else fail problem("expected AXIS=PICK, but got '{word}'")
     axis = axis_ids.get(name) else fail problem("'{parent.array.name}' has no axis named '{name}'")
-    if is_picked[axis] { fail problem("the axis '{name}' is repeated") }
+    if is_picked[axis] { fail repeated("axis", name) }
     is_picked[axis] = true
 
     count = parent.indexes[axis].count

@@ -61,6 +61,21 @@ test "numbers that are out of range are refused" {
   expect error_in("view a start=0 t=1*-9223372036854775808").starts_with("1: the step '-9223")
 }
 
+test "a view's step may be as long as the buffer in either direction, and no longer" {
+  sign = each("", "-")
+  expect error_in("view a start=0 t=1*{sign}4611686018427387903") == "no error"
+  expect error_in("view a start=0 t=1*{sign}4611686018427387904")
+    == "1: the step '{sign}4611686018427387904' has to be a whole number from "
+      + "-4611686018427387903 to 4611686018427387903"
+}
+
+test "a repeated name is reported after its own word's mistake, and before a later word's" {
+  expect error_in("view a start=0 t=1*1 t=x*1").starts_with("1: the count 'x'")
+  expect error_in("view a start=0 t=1*1 t=1*1 u") == "1: the dimension 't' is repeated"
+  expect error_in("array a start=0 element=1 i=1 i=x").starts_with("1: the count 'x'")
+  expect error_in("array a start=0 element=1 i=1 i=1 j") == "1: the axis 'i' is repeated"
+}
+
 test "a view that leaves the buffer is refused" {
   expect error_in("view a start=7 t=2*-8") == "1: the view 'a' reaches below byte 0"
   expect error_in("view a start=1 t=2*4611686018427387903")

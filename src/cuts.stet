@@ -2,10 +2,8 @@
 // compared.
 import splitmix
 import ./arrays { Array }
-import ./divisors { Progression }
-import ./picks { are_on_axis }
 import ./ranges { Range, are_ranges_of }
-import ./views { View, are_plainly_apart, covers_only_its_elements, last_byte }
+import ./views { View, are_plainly_apart, covers_only_its_elements }
 
 // It runs just after a byte of the buffer, or just after an index on one axis of an array.
 pub type Cut = after_byte(Int) | after_index(array: Frozen<Array>, axis: Size, index: Int)
@@ -15,13 +13,6 @@ pub type Side = below | across | above
 
 fn side_of_range(low: Int, high: Int, cut: Int) -> Side {
   if high <= cut { :below } else if low > cut { :above } else { :across }
-}
-
-// If there are no indexes, this is below the first.
-fn last_of(indexes: Progression) -> Int {
-  proved require are_on_axis(indexes, last_byte + 1)
-
-  indexes.first + indexes.gap * (indexes.count - 1)
 }
 
 pub inline fn Cut.side_of(self, views: [View], range: Range) -> Side {
@@ -34,7 +25,7 @@ pub inline fn Cut.side_of(self, views: [View], range: Range) -> Side {
       if selection.array != array or axis >= selection.indexes.size { return :across }
 
       proof arrays.axes_fit(array)
-      side_of_range(selection.indexes[axis].first, last_of(selection.indexes[axis]), index)
+      side_of_range(selection.indexes[axis].first, selection.indexes[axis].last(), index)
     }
   }
 }
@@ -99,7 +90,7 @@ fn cut_between(views: [View], one: Range, other: Range) -> Cut? {
 
   proof arrays.axes_fit(own.array)
   for axis, indexes in own.indexes {
-    last = min(last_of(indexes), last_of(theirs.indexes[axis]))
+    last = min(indexes.last(), theirs.indexes[axis].last())
     if last < max(indexes.first, theirs.indexes[axis].first) {
       return :after_index(own.array, axis, last)
     }

@@ -49,6 +49,13 @@ pub fn Progression.at(self, position: Int) -> Int {
   @first + @gap * position
 }
 
+// If there are no numbers, this is below the first.
+pub fn Progression.last(self) -> Int {
+  proved require @fits() and @first >= 0
+
+  @first + @gap * (@count - 1)
+}
+
 pub spec fn Progression.position_of(self, number: Int) -> Int { (number - @first) / @gap }
 
 pub spec fn Progression.has(self, number: Int) -> Bool {

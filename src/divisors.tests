@@ -44,3 +44,9 @@ test "a sum keeps the common divisor, and adds the ends" {
   sixes = Multiples { divisor: 6, low: 0, high: 18 }
   expect fours.plus(sixes) == Multiples { divisor: 2, low: -8, high: 22 }
 }
+
+test "a progression's last number is below its first if it has none" {
+  expect Progression { first: 3, gap: 4, count: 3 }.last() == 11
+  expect Progression { first: 3, gap: 4, count: 1 }.last() == 3
+  expect Progression { first: 0, gap: 1, count: 0 }.last() < 0
+}

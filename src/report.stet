@@ -21,7 +21,7 @@ fn pick_text(indexes: Progression) -> Text {
 
   if indexes.count == 1 { return "{indexes.first}" }
 
-  range = "{indexes.first}:{indexes.at(indexes.count - 1) + 1}"
+  range = "{indexes.first}:{indexes.last() + 1}"
   if indexes.gap == 1 { range } else { "{range}:{indexes.gap}" }
 }
 

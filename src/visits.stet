@@ -15,7 +15,8 @@ fn Visit.outranks(self, known: Visit?) -> Bool {
 }
 
 // Of some visits, the one that's in the latest batch, and the same among those that write.
-data Latest { use: Visit? = none, write: Visit? = none }
+type Latest { use: Visit? = none, write: Visit? = none }
+  claim if @write is some(visit) { visit.access.writes }
 
 fn Latest.add(edit self, visit: Visit) {
   if visit.outranks(@use) { @use = visit }
@@ -63,6 +64,9 @@ pub spec fn Visits.links(self, one: Size, other: Size) -> Bool {
   lists(@busier, one, other) or lists(@busier, other, one)
 }
 
+// No real plan's counts would overflow an Int. But the proof that nothing panics only knows that
+// the number of jobs is a Size, and so is the number of each one's accesses. An i128 has room for
+// the product of two Sizes.
 fn count_uses(view_count: Size, jobs: [Job]) -> List<i128> {
   proved require have_known_views(jobs, view_count)
   claim result.size == view_count
@@ -70,7 +74,8 @@ fn count_uses(view_count: Size, jobs: [Job]) -> List<i128> {
   var uses = List.filled(view_count, i128(0))
   for id, job in jobs {
     for at, access in job.accesses {
-      invariant every count in uses { count <= id * (1 << 56) + at }
+      // Each earlier job added at most the largest Size, and this one has added `at`.
+      invariant every count in uses { count <= id * Size.largest() + at }
 
       uses[access.view] += 1
     }

@@ -34,6 +34,8 @@ spec fn is_recorded(
     }
 }
 
+spec fn Latest.keeps(self, visit: Visit) -> Bool { @use == visit or @write == visit }
+
 // Each visit that's kept was made, and to a view that it's kept for.
 spec fn keep_only_real_visits(
   all: [Visit],
@@ -41,24 +43,10 @@ spec fn keep_only_real_visits(
   to_view: [Latest],
   to_quieter: [Latest],
 ) -> Bool {
-  every view, latest in to_view {
-    (if latest.use is some(visit) { all.has(visit) and visit.access.view == view } else { true })
-      and if latest.write is some(visit) {
-        all.has(visit) and visit.access.view == view and visit.access.writes
-      } else {
-        true
-      }
+  every view in 0..to_view.size, visit: Visit {
+    if to_view[view].keeps(visit) { all.has(visit) and visit.access.view == view }
   }
-    and every view, latest in to_quieter {
-      (if latest.use is some(visit) {
-        all.has(visit) and lists(busier, visit.access.view, view)
-      } else {
-        true
-      })
-        and if latest.write is some(visit) {
-          all.has(visit) and lists(busier, visit.access.view, view) and visit.access.writes
-        } else {
-          true
-        }
+    and every view in 0..to_quieter.size, visit: Visit {
+      if to_quieter[view].keeps(visit) { all.has(visit) and lists(busier, visit.access.view, view) }
     }
 }

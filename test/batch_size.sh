@@ -1,19 +1,16 @@
 #!/bin/sh
 # Planning 400,000 jobs must be quick at any batch size. Each run here takes under a second, and
 # trying one full batch after another would take minutes.
-set -eu
+. "$(dirname "$0")/helpers.sh"
 
-expect_same() {
-  [ "$2" = "$3" ] || { echo "$1: expected '$3', but got '$2'"; exit 1; }
-}
+seconds=20
 
-# Plans a file at a batch size, and checks the number of batches and the last line.
+# expect_plan FILE BATCH_SIZE BATCHES LAST_JOB
 expect_plan() {
-  timeout 20 "$PROGRAM" plan --batch-size "$2" "$1" > out ||
-    { echo "$1 at size $2: failed or timed out, with code $?"; exit 1; }
-  expect_same "the jobs of $1 at size $2" "$(grep -c '^  ' out)" 400000
-  expect_same "the batches of $1 at size $2" "$(grep -c '^batch' out)" "$3"
-  expect_same "the last job of $1 at size $2" "$(tail -n 1 out)" "  $4"
+  plan --batch-size "$2" "$1"
+  expect_jobs 400000
+  expect_batches "$3"
+  expect_last_job "$4"
 }
 
 # Every job could run in batch 1.

@@ -2,7 +2,7 @@
 # However arrays are cut into indexes and unbroken ranges, the time to find their clashes must
 # follow the sizes of the input and the output. Each plan here is drawn from a seed, and takes a
 # second or two.
-set -eu
+. "$(dirname "$0")/helpers.sh"
 
 # Cuts 200,000 pieces from some arrays, by splitting a part along a drawn axis again and again. Each
 # piece has a job, which writes it or reads it. Other jobs read 100,000 overlapping windows of a
@@ -54,8 +54,9 @@ draw() {
 
 # The only clashes are between each slice and its whole array.
 for seed in 1 2 3 4 5 6 7 8; do
-  draw "${seed}234567" > in
-  timeout 30 "$PROGRAM" plan in > out || { echo "seed $seed: failed or timed out, with code $?"; exit 1; }
-  got="$(grep -c '^clash' out) clashes, $(grep -c '^batch' out) batches"
-  [ "$got" = "300000 clashes, 2 batches" ] || { echo "seed $seed: got $got"; exit 1; }
+  draw "${seed}234567" > "seed_$seed"
+  plan "seed_$seed"
+  expect_clashes 300000
+  expect_batches 2
+  rm "seed_$seed"
 done

@@ -1,7 +1,7 @@
 #!/bin/sh
 # The time to put jobs in batches must follow the sizes of the input and the output, however the
 # jobs are spread over the views. Each plan here is drawn from a seed, and takes a second or two.
-set -eu
+. "$(dirname "$0")/helpers.sh"
 
 # A few wide views each cover all of 100,000 pieces. Each piece has a job, and 400,000 more jobs use
 # the wide views. The seed draws who writes, the kinds of view, and the orders of views and jobs.
@@ -30,14 +30,14 @@ draw() {
       }
       if (order == 2) for (p = 0; p < pieces; p++) use_piece(p)
 
-      print pieces * wide + wide_write * wide * (wide + 1) / 2, 5 * pieces > "expected"
+      print pieces * wide + wide_write * wide * (wide + 1) / 2 > "clash_count"
     }'
 }
 
 for seed in 101 202 303 404 505 606 707 808; do
-  draw "$seed" > in
-  timeout 30 "$PROGRAM" plan in > out || { echo "seed $seed: failed or timed out, with code $?"; exit 1; }
-  got="$(grep -c '^clash' out) $(grep -c '^  ' out)"
-  [ "$got" = "$(cat expected)" ] ||
-    { echo "seed $seed: expected $(cat expected) clashes and jobs, but got $got"; exit 1; }
+  draw "$seed" > "seed_$seed"
+  plan "seed_$seed"
+  expect_clashes "$(cat clash_count)"
+  expect_jobs 500000
+  rm "seed_$seed"
 done

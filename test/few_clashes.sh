@@ -1,20 +1,14 @@
 #!/bin/sh
 # Planning must be quick when views' ranges meet, but no job waits for another. Each run here takes
 # a second or two, and looking at every pair would take from minutes to hours.
-set -eu
-
-# Plans standard input, whose 400,000 jobs have to make one batch with no clashes.
-expect_one_batch() {
-  cat > in
-  timeout 30 "$PROGRAM" plan in > out || { echo "$1: failed or timed out, with code $?"; exit 1; }
-  got="$(grep -v '^  ' out), $(grep -c '^  ' out) jobs"
-  [ "$got" = "batch 1, 400000 jobs" ] || { echo "$1: expected one batch, but got '$got'"; exit 1; }
-}
+. "$(dirname "$0")/helpers.sh"
 
 awk 'BEGIN {
   print "array vis start=0 element=8 time=1000 channel=400000"
   for (c = 0; c < 400000; c++) print "slice c" c " of=vis channel=" c "\njob j" c " writes=c" c
-}' | expect_one_batch "writing each channel"
+}' > channels
+plan channels
+expect_one_batch_of 400000
 
 for verb in writes reads; do
   awk -v verb="$verb" 'BEGIN {
@@ -23,14 +17,18 @@ for verb in writes reads; do
       print "slice s" s " of=vis channel=" int(s / 64) " antenna=" s % 64
       print "job j" s " " verb "=s" s
     }
-  }' | expect_one_batch "a job that $verb each antenna of each channel"
+  }' > "${verb}_antennas"
+  plan "${verb}_antennas"
+  expect_one_batch_of 400000
 done
 
 awk 'BEGIN {
   for (v = 0; v < 400000; v++) {
     print "view v" v " start=" v * 8 " time=1000*3200000 byte=8*1\njob j" v " reads=v" v
   }
-}' | expect_one_batch "reading interleaved plain views"
+}' > plain_readers
+plan plain_readers
+expect_one_batch_of 400000
 
 # Each job reads all the times so far, and writes one time of another array.
 for kind in slice view; do
@@ -42,5 +40,7 @@ for kind in slice view; do
       else print "view past" t " start=3200000 time=" t + 1 "*8 byte=8*1"
       print "slice m" t " of=mean time=" t "\njob j" t " reads=past" t " writes=m" t
     }
-  }' | expect_one_batch "reading a $kind of the times so far"
+  }' > "past_${kind}s"
+  plan "past_${kind}s"
+  expect_one_batch_of 400000
 done

@@ -1,10 +1,6 @@
 #!/bin/sh
 # Runs the built program, $PROGRAM, on inputs of a telescope's size and beyond.
-set -eu
-
-expect_same() {
-  [ "$2" = "$3" ] || { echo "$1: expected '$3', but got '$2'"; exit 1; }
-}
+. "$(dirname "$0")/helpers.sh"
 
 # 4,096 interleaved channels of a terabyte buffer make 8 million pairs, which are all apart.
 awk 'BEGIN {
@@ -13,29 +9,27 @@ awk 'BEGIN {
     print "job j" c " writes=c" c
   }
 }' > channels
-"$PROGRAM" plan channels > out
-expect_same "the channels' headings" "$(grep -v '^  ' out)" "batch 1"
-expect_same "the channels' jobs" "$(grep -c '^  ' out)" 4096
+plan channels
+expect_one_batch_of 4096
 
 # A million jobs take turns with 64 antennas.
 awk 'BEGIN {
   for (a = 0; a < 64; a++) print "view a" a " start=" a * 8 " time=500000*2097152 channel=4096*512 byte=8*1"
   for (j = 0; j < 1000000; j++) print "job j" j " writes=a" j % 64
 }' > antennas
-"$PROGRAM" plan antennas > out
-expect_same "the antennas' clashes" "$(grep -c '^clash' out)" 64
-expect_same "the antennas' batches" "$(grep -c '^batch' out)" 15625
-expect_same "the last job" "$(tail -n 1 out)" "  j999999 (writes a63 after j999935 writes a63)"
+plan antennas
+expect_clashes 64
+expect_batches 15625
+expect_last_job "j999999 (writes a63 after j999935 writes a63)"
 
 # These views span the largest buffer, and meet only at its last byte.
 cat > ends <<'END'
 view odd start=1 i=2305843009213693952*2
 view rest start=4611686018427387903 i=2*-4611686018427387903
 END
-code=0
-"$PROGRAM" compare ends > out || code=$?
-expect_same "the ends" "$code $(cat out)" \
-  "1 clash at byte 4611686018427387903: odd[i=2305843009213693951] and rest[i=0]"
+expect_exit 1 compare ends
+expect_same "the output" "$(cat out)" \
+  "clash at byte 4611686018427387903: odd[i=2305843009213693951] and rest[i=0]"
 
 # Unrelated steps leave the search little to go on, so it has to stop at the default work limit.
 cat > hard <<'END'
@@ -44,9 +38,9 @@ view b start=5 i=1000*531969375977 j=1000*507069465301 k=1000*407608742239
 job first writes=a
 job second reads=b
 END
-"$PROGRAM" plan hard > out
+plan hard
 expect_same "the hard pair" "$(head -n 1 out)" "undecided: a and b are treated as clashing"
-expect_same "the hard pair's batches" "$(grep -c '^batch' out)" 2
+expect_batches 2
 
 # The deepest search that's allowed has to fit on the real stack, and one level more is undecided.
 compare_deep() {
@@ -54,7 +48,9 @@ compare_deep() {
     printf "view deep start=0"
     for (d = 0; d < n; d++) printf " d%d=2*1", d
     print "\nview last start=" n
-  }' | "$PROGRAM" compare - --work-limit 1000000 | cut -d: -f1
+  }' > "deep_$1"
+  expect_exit 1 compare "deep_$1" --work-limit 1000000
+  expect_same "the verdict" "$(cut -d: -f1 out)" "$2"
 }
-expect_same "1,000 levels" "$(compare_deep 1000)" "clash at byte 1000"
-expect_same "1,001 levels" "$(compare_deep 1001)" "undecided"
+compare_deep 1000 "clash at byte 1000"
+compare_deep 1001 undecided

@@ -1,15 +1,7 @@
 #!/bin/sh
 # Planning views that lie in separate ranges must take time in step with their number. Each run here
 # takes about a second, and looking at every pair would take from one to several minutes.
-set -eu
-
-expect_same() {
-  [ "$2" = "$3" ] || { echo "$1: expected '$3', but got '$2'"; exit 1; }
-}
-
-plan() {
-  timeout 30 "$PROGRAM" plan "$1" > out || { echo "$1: failed or timed out, with code $?"; exit 1; }
-}
+. "$(dirname "$0")/helpers.sh"
 
 # Each of 400,000 times has a view and a job of its own.
 awk 'BEGIN {
@@ -19,8 +11,7 @@ awk 'BEGIN {
   }
 }' > times
 plan times
-expect_same "the times' headings" "$(grep -v '^  ' out)" "batch 1"
-expect_same "the times' jobs" "$(grep -c '^  ' out)" 400000
+expect_one_batch_of 400000
 
 # Views of 8 bytes are declared a given stride apart. One job writes each, and a last job
 # reads them all. If there's a shape, each comes with a view of that shape that no job uses.
@@ -35,9 +26,9 @@ plan_layout() {
     print "job sum reads=all"
   }' > "$1"
   plan "$1"
-  expect_same "the clashes of $1" "$(grep -c '^clash' out)" 400000
-  expect_same "the last clash of $1" "$(sed -n '400000s/.* and //p' out)" "v399999[byte=0]"
-  expect_same "the last batch of $1" "$(tail -n 2 out | head -n 1)" "batch 2"
+  expect_clashes 400000
+  expect_same "the last clash" "$(sed -n '400000s/.* and //p' out)" "v399999[byte=0]"
+  expect_same "the last batch" "$(tail -n 2 out | head -n 1)" "batch 2"
 }
 plan_layout forward 1 ""
 plan_layout backward 399999 ""

@@ -1,10 +1,10 @@
 #!/bin/sh
-# However arrays are cut into indexes and unbroken ranges, the time to find their clashes must
+# However arrays are sliced into indexes and unbroken ranges, the time to find their clashes must
 # follow the sizes of the input and the output. Each plan here is drawn from a seed, and takes a
 # second or two.
 . "$(dirname "$0")/helpers.sh"
 
-# Cuts 200,000 pieces from some arrays, by splitting a part along a drawn axis again and again. Each
+# Takes 200,000 pieces from some arrays, by splitting a part along a drawn axis again and again. Each
 # piece has a job, which writes it or reads it. Other jobs read 100,000 overlapping windows of a
 # plane that no piece is in. Then one last job writes each array whole.
 draw() {
@@ -13,7 +13,7 @@ draw() {
     function add(picks, verb) { slices[count] = "of=a" array picks; verbs[count++] = verb }
 
     # The part runs from low[d] up to high[d], and is at least as long as its share on every axis.
-    function cut(share,   d, first, at, was, picks) {
+    function divide(share,   d, first, at, was, picks) {
       if (share == 1) {
         picks = " plane=" 2 * below(2)
         for (d = 0; d < axes; d++) picks = picks " x" d "=" low[d] ":" high[d]
@@ -23,8 +23,8 @@ draw() {
       d = below(100) < bias ? favorite : below(axes)
       first = 1 + below(share - 1)
       at = low[d] + first + below(high[d] - low[d] - share + 1)
-      was = high[d]; high[d] = at; cut(first); high[d] = was
-      was = low[d]; low[d] = at; cut(share - first); low[d] = was
+      was = high[d]; high[d] = at; divide(first); high[d] = was
+      was = low[d]; low[d] = at; divide(share - first); low[d] = was
     }
 
     BEGIN {
@@ -38,7 +38,7 @@ draw() {
         }
 
         print ""
-        cut(200000 / arrays)
+        divide(200000 / arrays)
         for (w = 0; w < 100000 / arrays; w++)
           add(" plane=1 x" below(axes) "=" below(200000) ":" 200000 + below(200000), "reads")
       }

@@ -3,13 +3,17 @@
 # a second or two, and looking at every pair would take from minutes to hours.
 . "$(dirname "$0")/helpers.sh"
 
+# Each channel is written by one job. They're slices of one array, so they need no steps.
 awk 'BEGIN {
   print "array vis start=0 element=8 time=1000 channel=400000"
   for (c = 0; c < 400000; c++) print "slice c" c " of=vis channel=" c "\njob j" c " writes=c" c
 }' > channels
 plan channels
 expect_one_batch_of 400000
+plan --work-limit 0 channels
+expect_one_batch_of 400000
 
+# Each antenna of each channel has a job.
 for verb in writes reads; do
   awk -v verb="$verb" 'BEGIN {
     print "array vis start=0 element=8 time=1000 channel=6250 antenna=64"
@@ -22,6 +26,7 @@ for verb in writes reads; do
   expect_one_batch_of 400000
 done
 
+# Interleaved plain views are only read.
 awk 'BEGIN {
   for (v = 0; v < 400000; v++) {
     print "view v" v " start=" v * 8 " time=1000*3200000 byte=8*1\njob j" v " reads=v" v
@@ -44,3 +49,14 @@ for kind in slice view; do
   plan "past_${kind}s"
   expect_one_batch_of 400000
 done
+
+# Written plain views that are interleaved are still tried in pairs, so there are fewer of these.
+# 4,096 channels of a terabyte buffer make 8 million pairs, which are all apart.
+awk 'BEGIN {
+  for (c = 0; c < 4096; c++) {
+    print "view c" c " start=" c * 512 " time=500000*2097152 antenna=64*8 byte=8*1"
+    print "job j" c " writes=c" c
+  }
+}' > plain_writers
+plan plain_writers
+expect_one_batch_of 4096

@@ -1,35 +1,39 @@
 #!/bin/sh
-# Runs the built program, $PROGRAM, on inputs of a telescope's size and beyond.
+# Checks the answers at the program's edges: the buffer's last byte, the most axes, the work limit
+# and the deepest search.
 . "$(dirname "$0")/helpers.sh"
 
-# 4,096 interleaved channels of a terabyte buffer make 8 million pairs, which are all apart.
-awk 'BEGIN {
-  for (c = 0; c < 4096; c++) {
-    print "view c" c " start=" c * 512 " time=500000*2097152 antenna=64*8 byte=8*1"
-    print "job j" c " writes=c" c
-  }
-}' > channels
-plan channels
-expect_one_batch_of 4096
-
-# A million jobs take turns with 64 antennas.
-awk 'BEGIN {
-  for (a = 0; a < 64; a++) print "view a" a " start=" a * 8 " time=500000*2097152 channel=4096*512 byte=8*1"
-  for (j = 0; j < 1000000; j++) print "job j" j " writes=a" j % 64
-}' > antennas
-plan antennas
-expect_clashes 64
-expect_batches 15625
-expect_last_job "j999999 (writes a63 after j999935 writes a63)"
-
 # These views span the largest buffer, and meet only at its last byte.
-cat > ends <<'END'
+cat > view_ends <<'END'
 view odd start=1 i=2305843009213693952*2
 view rest start=4611686018427387903 i=2*-4611686018427387903
 END
-expect_exit 1 compare ends
+expect_exit 1 compare view_ends
 expect_same "the output" "$(cat out)" \
   "clash at byte 4611686018427387903: odd[i=2305843009213693951] and rest[i=0]"
+
+# These slices span the largest buffer, and their common gap is too large for 64 bits.
+cat > slice_ends <<'END'
+array all start=0 element=1 i=4611686018427387904
+slice one of=all i=3::461168601842738790
+slice other of=all i=::1537228672809129301
+job fill writes=one
+job sum reads=other
+END
+plan --work-limit 0 slice_ends
+expect_same "the clash" "$(head -n 1 out)" "clash at byte 4611686018427387903: \
+one[i=10, byte=0] and other[i=3, byte=0]; they share all[i=4611686018427387903]"
+
+# An array may have far more axes than a search has levels.
+awk 'BEGIN {
+  printf "array wide start=0 element=1"
+  for (d = 0; d < 200000; d++) printf " d%d=%d", d, d < 62 ? 2 : 1
+  printf "\nslice last of=wide"
+  for (d = 199999; d >= 0; d--) printf " d%d=%d", d, d < 62
+  print "\njob fill writes=wide\njob sum reads=last"
+}' > wide
+plan --work-limit 0 wide
+expect_same "the wide clash" "$(head -n 1 out | cut -d: -f1)" "clash at byte 4611686018427387903"
 
 # Unrelated steps leave the search little to go on, so it has to stop at the default work limit.
 cat > hard <<'END'

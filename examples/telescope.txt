@@ -1,11 +1,12 @@
 # The buffer has 100,000 times, of 4,096 channels, of 64 antennas, of 8 bytes: about 210 GB.
-view all       start=0       time=100000*2097152 channel=4096*512 antenna=64*8 byte=8*1
-view core      start=0       time=100000*2097152 channel=4096*512 antenna=48*8 byte=8*1
-view outer     start=384     time=100000*2097152 channel=4096*512 antenna=16*8 byte=8*1
-view hydrogen  start=1382400 time=100000*2097152 channel=40*512   antenna=64*8 byte=8*1
-view snapshots start=6291456 time=14285*14680064 channel=2048*512 antenna=48*8 byte=8*1
+array vis start=0 element=8 time=100000 channel=4096 antenna=64
 
-job capture     writes=all
+slice core      of=vis  antenna=:48
+slice outer     of=vis  antenna=48:
+slice hydrogen  of=vis  channel=2700:2740
+slice snapshots of=core time=3::7 channel=:2048  # every 7th time, from time 3
+
+job capture     writes=vis
 job flag_core   reads=core  writes=core
 job flag_outer  reads=outer writes=outer
 job quick_look  reads=snapshots

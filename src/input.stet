@@ -60,12 +60,11 @@ fn parse_number(what: Str, digits: Str, least: Int, most: Int = Int.max_value())
 
 // Reads words of the form NAME=VALUE, and refuses the first that repeats a name.
 fn parse_each_once<T>(what: Str, words: [Str], parse_word: fn(Str) -> T fails Problem) -> List<T> {
-  var parsed = List<T>(), names = Set<Text>()
+  var parsed = List<T>(), names = Set<Str>()
   for word in words {
     parsed.push(parse_word(word))
     name = word.cut('=').0
-    if names.has(name) { fail repeated(what, name) }
-    names.add(name)
+    if not names.add(name) { fail repeated(what, name) }
   }
 
   parsed

@@ -44,6 +44,7 @@ fn slices_of(parents: [Size?], outer: Size) -> List<Bool> {
   claim every inner, is_slice in result { is_slice == is_slice_of(parents, inner, outer) }
 
   var marks = List<Bool>()
+  marks.reserve(parents.size)
   for inner, link in parents {
     marks.push(link is some(parent) and parent < inner and (parent == outer or marks[parent]))
   }

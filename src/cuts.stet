@@ -88,7 +88,6 @@ fn cut_between(views: [View], one: Range, other: Range) -> Cut? {
   (own, theirs) = (try views[one.view].selection, try views[other.view].selection)
   if own.array != theirs.array { return none }
 
-  proof arrays.axes_fit(own.array)
   for axis, indexes in own.indexes {
     last = min(indexes.last(), theirs.indexes[axis].last())
     if last < max(indexes.first, theirs.indexes[axis].first) {

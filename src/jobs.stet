@@ -153,6 +153,8 @@ pub fn find_clashes(views: [View], jobs: [Job], work_limit: Int) -> List<Clash> 
   prove every clash in pairing.clashes { clash.matters_to(jobs) } by {
     (first, second) = (clash.first, clash.second)
     two_jobs_are_real(jobs, usages[first].writers, first, usages[second].users, second)
+
+    // The same holds the other way round.
     two_jobs_are_real(jobs, usages[second].writers, second, usages[first].users, first)
   }
 

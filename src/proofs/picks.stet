@@ -62,6 +62,7 @@ proof fn splits_are_common(
 
   claim are_below(positions, one.count) by {
     if positions.count > 0 {
+      // The first split is within `one`.
       prove forward.has((positions.first + positions.gap * 0) * forward.divisor)
 
       // The last split is within `one` too, and the rest lie between those two.
@@ -76,6 +77,7 @@ proof fn splits_are_common(
     share = at * forward.divisor
     is_in_backward(other, backward, index)
     if other.has(index) {
+      // An index that is in both makes a split, and no split is missed.
       prove forward.has(share) and share / forward.divisor == at
     } else if positions.has(at) {
       prove backward.has(
